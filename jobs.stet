@@ -1,0 +1,45 @@
+// What a caller describes: the jobs, what to minimize, and the ways that a list can be wrong.
+
+// Times are whole numbers in any one unit, and the resource is free from time 0.
+pub data Job {
+  name: Text,
+  duration: Int,
+  // A job that finishes exactly at this time is on time. It's negative if it has already passed.
+  due: Int,
+  // What each unit of delay costs. Only the goal :weighted_delay reads it.
+  weight: Int = 1,
+  // The names of the jobs that have to finish before this one starts.
+  after: List<Text> = [],
+}
+
+pub type Goal =
+  // How many jobs finish after their due times.
+  | late_jobs
+  // The largest lateness of any job, which is negative if they're all early.
+  | worst_lateness
+  // The sum of weight times lateness, over the jobs that are late.
+  | weighted_delay
+
+pub type Refusal =
+  | duplicate_name(Text)
+  | negative_duration(Text)
+  | negative_weight(Text)
+  // Holds the name that no job has.
+  | unknown_predecessor(Text)
+  // Each of these jobs waits for the next, and the last waits for the first.
+  | cycle(List<Text>)
+  // A time or a cost might not fit in an Int.
+  | too_large
+
+Refusal is Shown {
+  fn text(self) -> Text {
+    match self {
+      :duplicate_name(name) => "two jobs are named {name}"
+      :negative_duration(name) => "{name} has a negative duration"
+      :negative_weight(name) => "{name} has a negative weight"
+      :unknown_predecessor(name) => "a job waits for {name}, but no job has that name"
+      :cycle(names) => "these jobs wait for each other: {names.join(", ")}"
+      :too_large => "the times or weights are too large to add up in 64 bits"
+    }
+  }
+}

@@ -1,0 +1,91 @@
+// A list of jobs that has been checked, in the form that the methods work on.
+import graph
+import ./jobs { Goal, Job, Refusal }
+
+// A job's numbers, and its position in the caller's list.
+pub data Task { job: Int, duration: Int, due: Int, weight: Int }
+
+// An order is a list of indexes into tasks. Each task comes after its predecessors in tasks itself,
+// so a stable sort of the indexes never breaks a precedence over a tie.
+pub type Problem {
+  pub readonly goal: Goal,
+  pub readonly tasks: List<Task>,
+  pub readonly predecessors: List<List<Int>>,
+  pub readonly successors: List<List<Int>>,
+  // When the last task finishes, which is the same in every order.
+  pub readonly end: Int,
+}
+
+// Keeps the jobs in their listed order, apart from moving predecessors ahead where that's needed.
+pub fn Problem.new(jobs: [Job], goal: Goal) -> Problem {
+  check_numbers(jobs, goal)
+  predecessors = find_predecessors(jobs)
+  order = graph.Graph.of_lists(predecessors).reverse_toposort() catch cycle {
+    fail Refusal.cycle(cycle.nodes.map(at => jobs[at].name))
+  }
+
+  tasks = List.filled_by(jobs.size, at => {
+    Task { job: at, duration: jobs[at].duration, due: jobs[at].due, weight: jobs[at].weight }
+  })
+
+  renumbered(goal, tasks, predecessors, order.map(at => Int(at)))
+}
+
+// Refuses the jobs unless every time and cost, in every order, fits in an Int. The methods rely on
+// this, and do their sums without further checks.
+fn check_numbers(jobs: [Job], goal: Goal) {
+  var end = 0
+  for job in jobs {
+    if job.duration < 0 { fail Refusal.negative_duration(job.name) }
+    if job.weight < 0 { fail Refusal.negative_weight(job.name) }
+    end = end.checked_add(job.duration) else fail Refusal.too_large
+  }
+
+  var total_weight = 0, worst_cost = 0
+  for job in jobs {
+    worst_lateness = end.checked_sub(job.due) else fail Refusal.too_large
+    if goal is :weighted_delay {
+      cost = job.weight.checked_mul(max(worst_lateness, 0)) else fail Refusal.too_large
+      worst_cost = worst_cost.checked_add(cost) else fail Refusal.too_large
+      total_weight = total_weight.checked_add(job.weight) else fail Refusal.too_large
+    }
+  }
+}
+
+// Returns the positions of the jobs that each job waits for, with no repeats.
+fn find_predecessors(jobs: [Job]) -> List<List<Int>> {
+  var positions = Map<Text, Int>()
+  for at, job in jobs {
+    if positions.has(job.name) { fail Refusal.duplicate_name(job.name) }
+    positions[job.name] = at
+  }
+
+  jobs.map(job => {
+    var found =
+      job.after.map(name => positions.get(name) else fail Refusal.unknown_predecessor(name))
+    found.sort()
+    found.dedup()
+    found
+  })
+}
+
+// Makes a problem of the tasks in `order`, which has to list each one after all its predecessors.
+fn renumbered(goal: Goal, tasks: [Task], predecessors: [List<Int>], order: [Int]) -> Problem {
+  var new_index = List<Int?>.filled(tasks.size, none)
+  var new_predecessors = List<List<Int>>()
+  var successors = List.filled(order.size, List<Int>())
+  for at, task in order {
+    earlier = predecessors[task].map(each => new_index[each] else panic("predecessors come first"))
+    for each in earlier { successors[each].push(at) }
+    new_predecessors.push(earlier)
+    new_index[task] = at
+  }
+
+  Problem {
+    goal,
+    tasks: order.map(task => tasks[task]),
+    predecessors: new_predecessors,
+    successors,
+    end: order.sum(task => tasks[task].duration),
+  }
+}
