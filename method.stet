@@ -1,0 +1,8 @@
+// How an order was found, which decides whether it may be called optimal.
+
+pub table Method     | is_optimal: Bool {
+  // Earliest due time first, where a job is also due in time for those that wait for it.
+  earliest_due_first | true
+  // The best order that had been seen when the budget ran out.
+  unfinished_search  | false
+}

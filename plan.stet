@@ -1,0 +1,151 @@
+// A finished schedule. The methods only propose an order, and this module works out its times and
+// checks it, so the claims on Plan don't depend on any of them.
+import ./jobs { Goal, Job }
+import ./method { Method }
+
+// A job and when it runs. Its lateness is its finish minus its due time, so it's negative if the
+// job is early.
+pub data Slot { job: Job, start: Int, finish: Int, lateness: Int }
+
+pub fn Slot.is_late(self) -> Bool { @finish > @job.due }
+
+pub type Plan {
+  // The jobs, in the order to do them.
+  pub readonly slots: List<Slot>,
+  pub readonly goal: Goal,
+  // The amount that the goal minimizes. It's 0 if there are no jobs.
+  pub readonly cost: Int,
+  pub readonly method: Method,
+}
+  claim has_true_times(@slots) and never_overlap(@slots)
+  claim has_unique_names(@slots) and waits_for_predecessors(@slots)
+  claim is_cost_of(@cost, @slots, @goal)
+
+// Whether it's known that no order costs less.
+pub fn Plan.is_optimal(self) -> Bool { @method.is_optimal }
+
+// Returns the jobs' names, in the order to do them.
+pub fn Plan.order(self) -> List<Text> { @slots.map(slot => slot.job.name) }
+
+// Makes the plan that runs the jobs in this order, which lists their positions. It panics if the
+// order isn't valid, since that's a bug in the method that proposed it.
+pub fn make_plan(jobs: [Job], order: [Int], goal: Goal, method: Method) -> Plan {
+  claim has_exactly(result.slots, jobs) and result.goal == goal and result.method == method
+
+  slots = lay_out(jobs, order)
+  check_has_every_job(jobs, order)
+  check_precedence(slots)
+  Plan { cost: cost_of(slots, goal), slots, goal, method }
+}
+
+fn lay_out(jobs: [Job], order: [Int]) -> List<Slot> {
+  claim result.size == order.size and has_true_times(result) and never_overlap(result)
+  claim every i in 0..order.size {
+    0 <= order[i] < jobs.size and result[i].job == jobs[order[i]]
+  }
+
+  var slots = List<Slot>(), now = 0
+  for at in order {
+    job = jobs[at]
+    if job.duration < 0 { panic("negative durations were refused") }
+    finish = now + job.duration
+    slots.push(Slot { job, start: now, finish, lateness: finish - job.due })
+    now = finish
+  }
+
+  slots
+}
+
+fn check_has_every_job(jobs: [Job], order: [Int]) {
+  claim order.size == jobs.size and every at in 0..jobs.size { order.has(at) }
+
+  var is_placed = List.filled(jobs.size, false)
+  for at in order { is_placed[at] = true }
+  if order.size != jobs.size or is_placed.has(false) { panic("an order has each job once") }
+}
+
+// This goes by the caller's names, and so doesn't trust the indexes that the methods use.
+fn check_precedence(slots: [Slot]) {
+  claim has_unique_names(slots)
+  claim every i, slot in slots {
+    every name in slot.job.after {
+      any j in 0..i { slots[j].job.name == name }
+    }
+  }
+
+  var done = Set<Text>()
+  for at, slot in slots {
+    invariant every name in done {
+      any j in 0..at { slots[j].job.name == name }
+    }
+
+    invariant every i in 0..at {
+      every name in slots[i].job.after {
+        any j in 0..i { slots[j].job.name == name }
+      }
+    }
+
+    if not slot.job.after.all(name => done.has(name)) { panic("predecessors come first") }
+    if not done.add(slot.job.name) { panic("an order has each name once") }
+  }
+}
+
+fn cost_of(slots: [Slot], goal: Goal) -> Int {
+  claim is_cost_of(result, slots, goal)
+
+  match goal {
+    :late_jobs => slots.count(slot => slot.lateness > 0)
+    :worst_lateness => slots.map(slot => slot.lateness).max() else 0
+    :weighted_delay => slots.sum(slot => slot.job.weight * max(slot.lateness, 0))
+  }
+}
+
+// The claims are written in these terms.
+
+pub spec fn has_exactly(slots: [Slot], jobs: [Job]) -> Bool {
+  slots.size == jobs.size and every job in jobs {
+    any slot in slots { slot.job == job }
+  }
+}
+
+// The first job starts at 0 and each other one as the last ends, and each gets its whole duration.
+spec fn has_true_times(slots: [Slot]) -> Bool {
+  every i, slot in slots {
+    slot.start == (if i == 0 { 0 } else { slots[i - 1].finish })
+      and slot.finish == slot.start + slot.job.duration
+      and slot.lateness == slot.finish - slot.job.due
+  }
+}
+
+spec fn never_overlap(slots: [Slot]) -> Bool {
+  every i, slot in slots {
+    every j in 0..i { slots[j].finish <= slot.start }
+  }
+}
+
+spec fn has_unique_names(slots: [Slot]) -> Bool {
+  every i, slot in slots {
+    every j in 0..i { slots[j].job.name != slot.job.name }
+  }
+}
+
+spec fn waits_for_predecessors(slots: [Slot]) -> Bool {
+  every i, slot in slots {
+    every name in slot.job.after {
+      any j in 0..i { slots[j].job.name == name and slots[j].finish <= slot.start }
+    }
+  }
+}
+
+spec fn is_cost_of(cost: Int, slots: [Slot], goal: Goal) -> Bool {
+  match goal {
+    :late_jobs => cost == slots.count(slot => slot.lateness > 0)
+    :worst_lateness => if slots.size == 0 {
+      cost == 0
+    } else {
+      (every slot in slots { slot.lateness <= cost })
+        and any slot in slots { slot.lateness == cost }
+    }
+    :weighted_delay => cost == slots.sum(slot => slot.job.weight * max(slot.lateness, 0))
+  }
+}
