@@ -6,3 +6,6 @@ pub table Method     | is_optimal: Bool {
   // The best order that had been seen when the budget ran out.
   unfinished_search  | false
 }
+
+// An order of a problem's tasks.
+pub data Solution { order: List<Int>, method: Method }

@@ -1,6 +1,6 @@
 // A finished schedule. The methods only propose an order, and this module works out its times and
 // checks it, so the claims on Plan don't depend on any of them.
-import ./jobs { Goal, Job }
+import ./input { Goal, Job }
 import ./method { Method }
 
 // A job and when it runs. Its lateness is its finish minus its due time, so it's negative if the

@@ -1,6 +1,6 @@
 // A list of jobs that has been checked, in the form that the methods work on.
 import graph
-import ./jobs { Goal, Job, Refusal }
+import ./input { Goal, Job, Refusal }
 
 // A job's numbers, and its position in the caller's list.
 pub data Task { job: Int, duration: Int, due: Int, weight: Int }
@@ -88,4 +88,9 @@ fn renumbered(goal: Goal, tasks: [Task], predecessors: [List<Int>], order: [Int]
     successors,
     end: order.sum(task => tasks[task].duration),
   }
+}
+
+// Returns every task's index, sorted by a key.
+pub fn Problem.order_by<K: Ordered>(self, key: fn(Int) -> K) -> List<Int> {
+  List.filled_by(@tasks.size, task => task).sorted_by(key)
 }

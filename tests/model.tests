@@ -1,0 +1,71 @@
+// Slow, plain answers to compare the package with, and jobs to try it on. This uses the package's
+// types and none of its code.
+import deadlines { Goal, Job }
+import random
+
+pub fn job(name: Str, duration: Int, due: Int, weight: Int = 1, after: [Text] = []) -> Job {
+  Job { name, duration, due, weight, after }
+}
+
+// Makes jobs that wait for each earlier one with this chance, and shuffles them. Half of the lists
+// have tiny numbers, so that ties and zeros are common.
+pub fn random_jobs(edit rng: random.Rng, count: Int, link_chance: F64 = 0.0) -> List<Job> {
+  largest = if rng.chance(0.5) { 3 } else { 30 }
+  latest_due = rng.between(0, count * largest / 2)
+  var jobs = List<Job>()
+  for at in 0..count {
+    var after = List<Text>()
+    for earlier in jobs {
+      if rng.chance(link_chance) { after.push(earlier.name) }
+    }
+
+    duration = rng.between(0, largest)
+    jobs.push(job("j{at}", duration, rng.between(-2, latest_due), rng.between(0, largest), after))
+  }
+
+  rng.shuffle(edit jobs)
+  jobs
+}
+
+// A set of jobs has a bit for each position.
+fn has(set: Int, at: Int) -> Bool { ((set >> at) & 1) == 1 }
+
+fn time_for(jobs: [Job], set: Int) -> Int {
+  var time = 0
+  for at, each_job in jobs {
+    if has(set, at) { time += each_job.duration }
+  }
+
+  time
+}
+
+fn can_follow(jobs: [Job], done: Int, at: Int) -> Bool {
+  not has(done, at) and jobs[at].after.all(name => {
+    jobs.find_where(other => other.name == name) is some(other) and has(done, other)
+  })
+}
+
+// The least cost of any order, from the least cost of doing each set of jobs first.
+pub fn least_cost(jobs: [Job], goal: Goal) -> Int {
+  if jobs.is_empty() { return 0 }
+  var best = List<Int?>.filled(1 << jobs.size, none)
+  best[0] = if goal is :worst_lateness { Int.min_value() } else { 0 }
+  for done in 0..best.size {
+    so_far = best[done] else continue
+    now = time_for(jobs, done)
+    for at, next in jobs {
+      if not can_follow(jobs, done, at) { continue }
+      lateness = now + next.duration - next.due
+      cost = match goal {
+        :late_jobs => if lateness > 0 { so_far + 1 } else { so_far }
+        :worst_lateness => max(so_far, lateness)
+        :weighted_delay => if lateness > 0 { so_far + next.weight * lateness } else { so_far }
+      }
+
+      larger = done | (1 << at)
+      best[larger] = min(best[larger] else cost, cost)
+    }
+  }
+
+  best[best.size - 1] else panic("the jobs have no cycle")
+}
