@@ -3,6 +3,8 @@
 pub table Method     | is_optimal: Bool {
   // Earliest due time first, where a job is also due in time for those that wait for it.
   earliest_due_first | true
+  // Go by due time, and give up the longest job so far whenever one would be late.
+  moore_hodgson      | true
   // The best order that had been seen when the budget ran out.
   unfinished_search  | false
 }

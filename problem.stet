@@ -94,3 +94,46 @@ fn renumbered(goal: Goal, tasks: [Task], predecessors: [List<Int>], order: [Int]
 pub fn Problem.order_by<K: Ordered>(self, key: fn(Int) -> K) -> List<Int> {
   List.filled_by(@tasks.size, task => task).sorted_by(key)
 }
+
+// Returns the indexes that aren't in `some_tasks`, in ascending order.
+pub fn Problem.all_except(self, some_tasks: [Int]) -> List<Int> {
+  left_out = Set.of(some_tasks)
+  List.filled_by(@tasks.size, task => task).filter(task => not left_out.has(task))
+}
+
+// Returns the problem of just these tasks, which have to follow all their predecessors.
+pub fn Problem.only(self, order: [Int]) -> Problem {
+  renumbered(@goal, @tasks, @predecessors, order)
+}
+
+// Whether an order of all the tasks has each one after its predecessors.
+pub fn Problem.allows(self, order: [Int]) -> Bool {
+  var is_done = List.filled(@tasks.size, false)
+  for task in order {
+    if not @predecessors[task].all(earlier => is_done[earlier]) { return false }
+    is_done[task] = true
+  }
+
+  true
+}
+
+// What a task adds to the cost if it finishes at this time.
+pub fn Problem.penalty(self, task: Int, finish: Int) -> Int {
+  if finish <= @tasks[task].due { return 0 }
+  match @goal {
+    :late_jobs => 1
+    :weighted_delay => @tasks[task].weight * (finish - @tasks[task].due)
+    :worst_lateness => panic("worst lateness isn't a sum")
+  }
+}
+
+// The sum of the penalties in an order.
+pub fn Problem.cost(self, order: [Int]) -> Int {
+  var cost = 0, now = 0
+  for task in order {
+    now += @tasks[task].duration
+    cost += @penalty(task, now)
+  }
+
+  cost
+}

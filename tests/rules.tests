@@ -20,3 +20,33 @@ test "worst lateness is always exact" (seed: Int) {
     expect plan.cost == least_cost(jobs, :worst_lateness)
   }
 }
+
+test "if every job can be on time, they go by due time" {
+  plan = solve([job("b", 2, 9), job("a", 3, 3), job("c", 1, 20, after: ["b"])], each(Goal.all))
+  expect plan.order() == ["a", "b", "c"] and plan.method == :earliest_due_first
+}
+
+test "one long job is given up to save two short ones" {
+  plan = solve([job("long", 5, 5), job("a", 2, 6), job("b", 2, 6)], :late_jobs)
+  expect plan.order() == ["a", "b", "long"] and plan.cost == 1 and plan.method == :moore_hodgson
+}
+
+test "jobs that can wait until the end don't hide the shape of the rest" {
+  jobs = [job("long", 5, 5), job("a", 2, 6), job("b", 2, 6), job("file", 1, 99, after: ["long"])]
+  plan = solve(jobs, :late_jobs)
+  expect plan.order() == ["a", "b", "long", "file"] and plan.method == :moore_hodgson
+}
+
+// Expects a proven best order, which came from one of these methods.
+fn expect_exact(jobs: [Job], goal: Goal, methods: [Method]) {
+  plan = solve(jobs, goal)
+  expect plan.is_optimal() and plan.cost == least_cost(jobs, goal)
+  expect methods.has(plan.method) or (plan.cost == 0 and plan.method == :earliest_due_first)
+}
+
+test "late jobs without precedence are always exact" (seed: Int) {
+  var rng = random.new(seed)
+  for round in 0..rounds {
+    expect_exact(random_jobs(edit rng, round % 9), :late_jobs, [:moore_hodgson])
+  }
+}
