@@ -30,6 +30,9 @@ pub type Refusal =
   | cycle(List<Text>)
   // A time or a cost might not fit in an Int.
   | too_large
+  // The job being added can't be on time without making another late. Holds the earliest due time
+  // that would do.
+  | too_soon(Int)
 
 Refusal is Shown {
   fn text(self) -> Text {
@@ -40,6 +43,7 @@ Refusal is Shown {
       :unknown_predecessor(name) => "a job waits for {name}, but no job has that name"
       :cycle(names) => "these jobs wait for each other: {names.join(", ")}"
       :too_large => "the times or weights are too large to add up in 64 bits"
+      :too_soon(earliest) => "the new job can't be promised before {earliest}"
     }
   }
 }

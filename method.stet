@@ -7,6 +7,8 @@ pub table Method     | is_optimal: Bool {
   moore_hodgson      | true
   // The best order that had been seen when the budget ran out.
   unfinished_search  | false
+  // An earlier plan with a job added, which protects on-time jobs and doesn't minimize anything.
+  job_added          | false
 }
 
 // An order of a problem's tasks.

@@ -1,7 +1,8 @@
 // A finished schedule. The methods only propose an order, and this module works out its times and
 // checks it, so the claims on Plan don't depend on any of them.
-import ./input { Goal, Job }
+import ./input { Goal, Job, Refusal }
 import ./method { Method }
+import ./promising
 
 // A job and when it runs. Its lateness is its finish minus its due time, so it's negative if the
 // job is early.
@@ -26,6 +27,63 @@ pub fn Plan.is_optimal(self) -> Bool { @method.is_optimal }
 
 // Returns the jobs' names, in the order to do them.
 pub fn Plan.order(self) -> List<Text> { @slots.map(slot => slot.job.name) }
+
+// Returns the earliest due time that `add` accepts for a new job of this duration, which waits for
+// the jobs named in `after`. No order finishes it sooner without making an on-time job late. A
+// promise reserves nothing, so add the job before you ask for the next.
+pub fn Plan.promise(self, duration: Int, after: [Text] = []) -> Int fails Refusal {
+  promising.earliest_finish(@slots, duration, after)
+}
+
+// Adds a job so that it's on time, and so is every job that was. It may reorder the others, and
+// those that were already late may get later. It fails with :too_soon if the job is due before the
+// time that `promise` gives.
+pub fn Plan.add(edit self, job: Job) fails Refusal {
+  claim if succeeds {
+    is_on_time(@slots, job) and @slots.size == old @slots.size + 1
+  }
+
+  claim every slot in old @slots {
+    if slot.lateness <= 0 { is_on_time(@slots, slot.job) }
+  }
+
+  claim every slot in old @slots {
+    any kept in @slots { kept.job == slot.job }
+  }
+
+  claim if fails { identical(self, old self) }
+
+  order = promising.order_with(@slots, job, @goal)
+  longer = make_plan(@slots.map(slot => slot.job) + [job], order, @goal, :job_added)
+  check_kept_on_time(@slots, longer.slots, job)
+  self = longer
+}
+
+fn check_kept_on_time(before: [Slot], after: [Slot], added: Job) {
+  claim every slot in after {
+    if slot.job == added { slot.lateness <= 0 }
+  }
+
+  claim every earlier in before {
+    every slot in after {
+      if slot.job == earlier.job and earlier.lateness <= 0 { slot.lateness <= 0 }
+    }
+  }
+
+  var late = Set<Text>()
+  for at, slot in after {
+    invariant every i in 0..at {
+      if after[i].lateness > 0 { late.has(after[i].job.name) }
+    }
+
+    if slot.lateness > 0 { late.add(slot.job.name) }
+  }
+
+  if late.has(added.name) { panic("an added job is on time") }
+  if before.any(slot => slot.lateness <= 0 and late.has(slot.job.name)) {
+    panic("an on-time job stays on time")
+  }
+}
 
 // Makes the plan that runs the jobs in this order, which lists their positions. It panics if the
 // order isn't valid, since that's a bug in the method that proposed it.
@@ -106,6 +164,10 @@ pub spec fn has_exactly(slots: [Slot], jobs: [Job]) -> Bool {
   slots.size == jobs.size and every job in jobs {
     any slot in slots { slot.job == job }
   }
+}
+
+spec fn is_on_time(slots: [Slot], job: Job) -> Bool {
+  any slot in slots { slot.job == job and slot.finish <= job.due }
 }
 
 // The first job starts at 0 and each other one as the last ends, and each gets its whole duration.

@@ -69,3 +69,26 @@ pub fn least_cost(jobs: [Job], goal: Goal) -> Int {
 
   best[best.size - 1] else panic("the jobs have no cycle")
 }
+
+// The earliest that the last job finishes, in any order where the protected jobs are on time.
+pub fn earliest_safe_finish(jobs: [Job], protected: [Text]) -> Int {
+  newcomer = jobs.size - 1
+  earliest_from(jobs, protected, 0, newcomer) else panic("the new job can always go last")
+}
+
+// Tries every way to go on from the jobs that are done. It returns none if no way is safe.
+fn earliest_from(jobs: [Job], protected: [Text], done: Int, newcomer: Int) -> Int? {
+  if done == (1 << jobs.size) - 1 { return Int.max_value() }
+  var finishes = List<Int>()
+  for at, next in jobs {
+    finish = time_for(jobs, done) + next.duration
+    if not can_follow(jobs, done, at) or (protected.has(next.name) and finish > next.due) {
+      continue
+    }
+
+    later = earliest_from(jobs, protected, done | (1 << at), newcomer) else continue
+    finishes.push(if at == newcomer { finish } else { later })
+  }
+
+  finishes.min()
+}

@@ -1,0 +1,66 @@
+import deadlines { Goal, Job, Plan, solve }
+import random
+import ./model { earliest_safe_finish, job, random_jobs }
+
+fn on_time(plan: Plan) -> List<Text> {
+  plan.slots.filter(slot => slot.finish <= slot.job.due).map(slot => slot.job.name)
+}
+
+test "a promise uses the slack there is, and no more" {
+  plan = solve([job("a", 3, 5), job("b", 4, 10)], :late_jobs)
+  expect [0, 2, 3, 4].map(duration => plan.promise(duration)) == [0, 2, 6, 11]
+  expect plan.promise(1, after: ["a"]) == 4
+  expect solve([], :late_jobs).promise(7) == 7
+}
+
+test "a job that's late anyway makes way, unless an on-time job waits for it" {
+  expect solve([job("late", 10, 0), job("b", 5, 15)], :worst_lateness).promise(1) == 1
+  expect solve([job("late", 10, 0), job("b", 5, 15, after: ["late"])], :worst_lateness).promise(1)
+    == 16
+}
+
+test "a job with time to spare goes as late as it can, and the others keep their order" {
+  var plan = solve([job("c", 1, 50), job("a", 1, 30), job("b", 1, 40)], :late_jobs)
+  plan.add(job("new", 1, 3))
+  plan.add(job("last", 1, 99))
+  expect plan.order() == ["a", "b", "new", "c", "last"]
+  expect plan.method == :job_added and not plan.is_optimal()
+}
+
+test "a job that's refused changes nothing" {
+  var plan = solve([job("a", 3, 3)], :weighted_delay)
+  expect plan.add(job("b", 1, 3)) fails :too_soon(4)
+  expect plan.add(job("a", 1, 9)) fails :duplicate_name("a")
+  expect plan.add(job("b", 1, 9, after: ["c"])) fails :unknown_predecessor("c")
+  expect plan.add(job("b", 1, 9, Int.max_value())) fails :too_large
+  expect plan.promise(-1) fails :negative_duration(_)
+  expect plan.promise(1, ["c"]) fails :unknown_predecessor("c")
+  expect plan.promise(Int.max_value()) fails :too_large
+  expect plan.order() == ["a"] and plan.is_optimal()
+}
+
+test "a job with no deadline never holds up a promise" {
+  expect solve([job("someday", 5, Int.max_value())], :late_jobs).promise(2) == 2
+}
+
+test "promises in a row are each the earliest safe time, and are all kept" (seed: Int, goal: Goal) {
+  var rng = random.new(seed)
+  for count in 0..5 {
+    var jobs = random_jobs(edit rng, count, 0.25)
+    var plan = solve(jobs, goal)
+    for name in ["x", "y"] {
+      protected = on_time(plan)
+      duration = rng.below(12)
+      after = rng.sample(plan.order(), rng.below(2))
+      due = plan.promise(duration, after)
+      newcomer = job(name, duration, due, 1, after)
+      jobs.push(newcomer)
+      expect due == earliest_safe_finish(jobs, protected)
+      expect plan.add(Job { ..newcomer, due: due - 1 }) fails :too_soon(earliest)
+        and earliest == due
+
+      plan.add(newcomer)
+      expect Set.of(on_time(plan)).has_all(Set.of(protected + [name]))
+    }
+  }
+}
