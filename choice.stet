@@ -1,8 +1,9 @@
 // Chooses a method by the problem's shape.
-import ./method { Solution }
+import ./method { Method, Solution }
 import ./methods/backward
 import ./methods/due_order
 import ./methods/moore_hodgson
+import ./methods/ratio
 import ./problem { Problem }
 
 pub fn find_order(problem: Problem) -> Solution {
@@ -27,11 +28,25 @@ fn free_until(problem: Problem) -> List<Int> {
 }
 
 fn find_core_order(problem: Problem) -> Solution {
-  if problem.goal is :late_jobs {
-    // Precedence only takes orders away, so an order that's best without it, and keeps it, is best.
-    order = moore_hodgson.fewest_late(problem)
-    if problem.allows(order) { return Solution { order, method: :moore_hodgson } }
+  exact = if problem.goal is :late_jobs { late_jobs_rule(problem) } else { delay_rule(problem) }
+  exact else Solution { order: due_order.earliest_due_first(problem), method: :unfinished_search }
+}
+
+// Precedence only takes orders away. So where a rule ignores it, but the rule's order happens to
+// keep it, that order is still the best.
+fn if_allowed(problem: Problem, order: [Int], method: Method) -> Solution? {
+  if problem.allows(order) { Solution { order, method } } else { none }
+}
+
+fn late_jobs_rule(problem: Problem) -> Solution? {
+  if_allowed(problem, moore_hodgson.fewest_late(problem), :moore_hodgson)
+}
+
+fn delay_rule(problem: Problem) -> Solution? {
+  densest = ratio.densest_first(problem)
+  if ratio.is_never_early(problem, densest) and problem.allows(densest) {
+    return Solution { order: densest, method: :smith_ratio }
   }
 
-  Solution { order: due_order.earliest_due_first(problem), method: :unfinished_search }
+  if_allowed(problem, try ratio.agreeable_order(problem), :agreeable_order)
 }

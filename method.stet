@@ -5,6 +5,10 @@ pub table Method     | is_optimal: Bool {
   earliest_due_first | true
   // Go by due time, and give up the longest job so far whenever one would be late.
   moore_hodgson      | true
+  // Most weight for each unit of time first, which is exact if that leaves no job early.
+  smith_ratio        | true
+  // Each job is as short, as heavy and as urgent as the next.
+  agreeable_order    | true
   // The best order that had been seen when the budget ran out.
   unfinished_search  | false
   // An earlier plan with a job added, which protects on-time jobs and doesn't minimize anything.

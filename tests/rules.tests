@@ -50,3 +50,30 @@ test "late jobs without precedence are always exact" (seed: Int) {
     expect_exact(random_jobs(edit rng, round % 9), :late_jobs, [:moore_hodgson])
   }
 }
+
+test "overdue work goes by weight for each unit of time" {
+  plan = solve([job("a", 4, 0, 3), job("b", 1, 0, 1), job("c", 2, 0, 6)], :weighted_delay)
+  expect plan.order() == ["c", "b", "a"] and plan.cost == 12 + 3 + 21
+  expect plan.method == :smith_ratio
+}
+
+test "weighted delay is exact if no job can be early" (seed: Int) {
+  var rng = random.new(seed)
+  for round in 0..rounds {
+    jobs = random_jobs(edit rng, round % 9).map(j => Job { ..j, due: min(j.due, j.duration) })
+    expect_exact(jobs, :weighted_delay, [:smith_ratio])
+  }
+}
+
+test "weighted delay is exact if jobs differ in only one way" (seed: Int) {
+  var rng = random.new(seed)
+  for round in 0..rounds {
+    jobs = random_jobs(edit rng, round % 9).map(j => match round % 3 {
+      0 => job(j.name, j.duration, 8, 2)
+      1 => job(j.name, 3, j.due, 2)
+      else => job(j.name, 3, 8, j.weight)
+    })
+
+    expect_exact(jobs, :weighted_delay, [:smith_ratio, :agreeable_order])
+  }
+}
