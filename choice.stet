@@ -4,6 +4,7 @@ import ./methods/backward
 import ./methods/due_order
 import ./methods/moore_hodgson
 import ./methods/ratio
+import ./methods/series_parallel
 import ./problem { Problem }
 
 pub fn find_order(problem: Problem) -> Solution {
@@ -48,5 +49,14 @@ fn delay_rule(problem: Problem) -> Solution? {
     return Solution { order: densest, method: :smith_ratio }
   }
 
-  if_allowed(problem, try ratio.agreeable_order(problem), :agreeable_order)
+  if ratio.agreeable_order(problem) is some(order) and problem.allows(order) {
+    return Solution { order, method: :agreeable_order }
+  }
+
+  order = try series_parallel.least_weighted_finish(problem)
+  if ratio.is_never_early(problem, order) {
+    if_allowed(problem, order, :series_parallel)
+  } else {
+    none
+  }
 }

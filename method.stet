@@ -9,6 +9,8 @@ pub table Method     | is_optimal: Bool {
   smith_ratio        | true
   // Each job is as short, as heavy and as urgent as the next.
   agreeable_order    | true
+  // Smith's ratio for precedence that's made of chains, trees or stages.
+  series_parallel    | true
   // The best order that had been seen when the budget ran out.
   unfinished_search  | false
   // An earlier plan with a job added, which protects on-time jobs and doesn't minimize anything.

@@ -77,3 +77,46 @@ test "weighted delay is exact if jobs differ in only one way" (seed: Int) {
     expect_exact(jobs, :weighted_delay, [:smith_ratio, :agreeable_order])
   }
 }
+
+test "a dull job goes first if it unlocks a valuable one" {
+  jobs = [job("quick", 1, 0, 2), job("setup", 2, 0, 1), job("prize", 1, 0, 20, ["setup"])]
+  plan = solve(jobs, :weighted_delay)
+  expect plan.order() == ["setup", "prize", "quick"] and plan.method == :series_parallel
+}
+
+// Splits the jobs in two, and either leaves the parts side by side or has one wait for the other.
+// It then drops some of the links that follow from others.
+fn link_in_series_and_parallel(edit rng: random.Rng, edit jobs: [Job]) {
+  if jobs.size < 2 { return }
+  cut = rng.between(1, jobs.size - 1)
+  link_in_series_and_parallel(edit rng, edit jobs[..cut])
+  link_in_series_and_parallel(edit rng, edit jobs[cut..])
+  if rng.chance(0.5) { return }
+  for later in cut..jobs.size {
+    is_first = jobs[later].after.is_empty()
+    for earlier in 0..cut {
+      name = jobs[earlier].name
+      is_last = not jobs[..cut].any(other => other.after.has(name))
+      if (is_first and is_last) or rng.chance(0.3) { jobs[later].after.push(name) }
+    }
+  }
+}
+
+test "overdue work with series-parallel precedence is always exact" (seed: Int) {
+  var rng = random.new(seed)
+  for round in 0..rounds {
+    var jobs = random_jobs(edit rng, round % 11).map(j => Job { ..j, due: 0 })
+    link_in_series_and_parallel(edit rng, edit jobs)
+    rng.shuffle(edit jobs)
+    expect_exact(jobs, :weighted_delay, [:smith_ratio, :agreeable_order, :series_parallel])
+  }
+}
+
+test "overdue work with any other precedence is never wrongly called optimal" (seed: Int) {
+  var rng = random.new(seed)
+  for round in 0..rounds {
+    jobs = random_jobs(edit rng, 4 + round % 5, 0.3).map(j => Job { ..j, due: 0 })
+    plan = solve(jobs, :weighted_delay)
+    expect not plan.is_optimal() or plan.cost == least_cost(jobs, :weighted_delay)
+  }
+}
