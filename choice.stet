@@ -1,5 +1,7 @@
 // Chooses a method by the problem's shape.
+import ./budget { Budget }
 import ./method { Method, Solution }
+import ./methods/assignment
 import ./methods/backward
 import ./methods/due_order
 import ./methods/moore_hodgson
@@ -7,7 +9,7 @@ import ./methods/ratio
 import ./methods/series_parallel
 import ./problem { Problem }
 
-pub fn find_order(problem: Problem) -> Solution {
+pub fn find_order(problem: Problem, edit budget: Budget) -> Solution {
   by_due = due_order.earliest_due_first(problem)
   if problem.goal is :worst_lateness or problem.cost(by_due) == 0 {
     return Solution { order: by_due, method: :earliest_due_first }
@@ -17,7 +19,7 @@ pub fn find_order(problem: Problem) -> Solution {
   // those aside makes the problem smaller, and keeps them from hiding the shape of the rest.
   tail = backward.fill_from_end(problem, free_until(problem))
   head = problem.all_except(tail)
-  found = find_core_order(problem.only(head))
+  found = find_core_order(problem.only(head), edit budget)
   Solution { order: found.order.map(task => head[task]) + tail, method: found.method }
 }
 
@@ -28,9 +30,13 @@ fn free_until(problem: Problem) -> List<Int> {
   })
 }
 
-fn find_core_order(problem: Problem) -> Solution {
+fn find_core_order(problem: Problem, edit budget: Budget) -> Solution {
   exact = if problem.goal is :late_jobs { late_jobs_rule(problem) } else { delay_rule(problem) }
-  exact else Solution { order: due_order.earliest_due_first(problem), method: :unfinished_search }
+  if exact is some(solution) { return solution }
+
+  // Half is held back, so that a method that can't finish leaves something for the search.
+  slow = budget.lend(budget.left / 2, (edit share) => slow_exact_method(problem, edit share))
+  slow else Solution { order: due_order.earliest_due_first(problem), method: :unfinished_search }
 }
 
 // Precedence only takes orders away. So where a rule ignores it, but the rule's order happens to
@@ -59,4 +65,17 @@ fn delay_rule(problem: Problem) -> Solution? {
   } else {
     none
   }
+}
+
+// These are for weighted delay without precedence. They take too long to run without a budget.
+fn slow_exact_method(problem: Problem, edit share: Budget) -> Solution? {
+  if problem.goal is not :weighted_delay or problem.has_precedence() { return none }
+  if assignment.applies(problem) {
+    return Solution {
+      order: try assignment.cheapest_order(problem, edit share),
+      method: :assignment,
+    }
+  }
+
+  none
 }

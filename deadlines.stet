@@ -2,11 +2,14 @@
 
 pub module
 
+import ./budget { Budget }
 import ./choice
 import ./input
 import ./method
 import ./plan
 import ./problem { Problem }
+
+pub type Steps = budget.Steps
 
 pub type Job = input.Job
 pub type Goal = input.Goal
@@ -15,11 +18,17 @@ pub type Method = method.Method
 pub type Plan = plan.Plan
 pub type Slot = plan.Slot
 
-// Returns the best order that it finds for the goal.
-pub fn solve(jobs: [Job], goal: Goal) -> Plan fails Refusal {
+// Enough for about a second of searching.
+pub const default_budget = 100_000_000
+
+// Returns the best order that it finds for the goal, and the plan says whether it's optimal. The
+// budget limits the steps of work, where a step is about one look at one job. Rules that take about
+// as long as a sort don't count against it.
+pub fn solve(jobs: [Job], goal: Goal, budget: Steps = default_budget) -> Plan fails Refusal {
   claim if succeeds { plan.has_exactly(result.slots, jobs) and result.goal == goal }
 
   whole = Problem(jobs, goal)
-  found = choice.find_order(whole)
+  var steps = Budget(budget)
+  found = choice.find_order(whole, edit steps)
   plan.make_plan(jobs, found.order.map(task => whole.tasks[task].job), goal, found.method)
 }

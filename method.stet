@@ -11,6 +11,8 @@ pub table Method     | is_optimal: Bool {
   agreeable_order    | true
   // Smith's ratio for precedence that's made of chains, trees or stages.
   series_parallel    | true
+  // The cheapest assignment of jobs to positions, for jobs that all take the same time.
+  assignment         | true
   // The best order that had been seen when the budget ran out.
   unfinished_search  | false
   // An earlier plan with a job added, which protects on-time jobs and doesn't minimize anything.

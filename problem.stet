@@ -106,6 +106,8 @@ pub fn Problem.only(self, order: [Int]) -> Problem {
   renumbered(@goal, @tasks, @predecessors, order)
 }
 
+pub fn Problem.has_precedence(self) -> Bool { @predecessors.any(earlier => not earlier.is_empty()) }
+
 // Whether an order of all the tasks has each one after its predecessors.
 pub fn Problem.allows(self, order: [Int]) -> Bool {
   var is_done = List.filled(@tasks.size, false)

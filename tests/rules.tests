@@ -120,3 +120,23 @@ test "overdue work with any other precedence is never wrongly called optimal" (s
     expect not plan.is_optimal() or plan.cost == least_cost(jobs, :weighted_delay)
   }
 }
+
+test "weighted delay is exact for jobs of one duration" (seed: Int) {
+  var rng = random.new(seed)
+  for round in 0..rounds {
+    duration = rng.below(12)
+    jobs = random_jobs(edit rng, round % 10).map(j => Job { ..j, duration })
+    expect_exact(jobs, :weighted_delay, [
+      :smith_ratio,
+      :agreeable_order,
+      :series_parallel,
+      :assignment,
+    ])
+  }
+}
+
+test "an assignment that the budget cuts short isn't called optimal" {
+  jobs = [job("a", 2, 2, 1), job("b", 2, 4, 5), job("c", 2, 5, 3)]
+  expect solve(jobs, :weighted_delay).method == :assignment
+  expect solve(jobs, :weighted_delay, budget: 4).method == :unfinished_search
+}

@@ -1,0 +1,26 @@
+// Limits work by counting it, so that a call gives the same answer on every machine. A step is
+// about one look at one task.
+
+pub type Steps = Int where it >= 0
+
+pub type Budget { pub readonly left: Steps }
+
+pub fn Budget.new(steps: Steps) -> Budget { Budget { left: steps } }
+
+// Pays for some work, or returns false and pays nothing if it can't afford it.
+pub fn Budget.spend(edit self, steps: Steps) -> Bool {
+  claim result == (steps <= old @left) and @left == old @left - (if result { steps } else { 0 })
+
+  if steps > @left { return false }
+  @left -= steps
+  true
+}
+
+// Lets `work` spend at most this many of the steps that are left.
+pub fn Budget.lend<R>(edit self, most: Steps, work: fn(edit Budget) -> R) -> R {
+  var share = Budget(min(most, @left))
+  @left -= share.left
+  answer = work(edit share)
+  @left += share.left
+  answer
+}

@@ -1,0 +1,6 @@
+test "a share can't be overspent, and what it doesn't use comes back" {
+  var budget = Budget(10)
+  expect budget.lend(4, (edit share) => share.spend(3) and not share.spend(2))
+  expect budget.left == 7
+  expect not budget.lend(99, (edit share) => share.spend(8))
+}
