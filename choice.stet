@@ -8,6 +8,7 @@ import ./methods/moore_hodgson
 import ./methods/ratio
 import ./methods/series_parallel
 import ./problem { Problem }
+import ./search
 
 pub fn find_order(problem: Problem, edit budget: Budget) -> Solution {
   by_due = due_order.earliest_due_first(problem)
@@ -17,17 +18,10 @@ pub fn find_order(problem: Problem, edit budget: Budget) -> Solution {
 
   // A task that costs nothing when it's last is last in some best order (Elmaghraby 1968). Setting
   // those aside makes the problem smaller, and keeps them from hiding the shape of the rest.
-  tail = backward.fill_from_end(problem, free_until(problem))
+  tail = backward.fill_from_end(problem, problem.free_until())
   head = problem.all_except(tail)
   found = find_core_order(problem.only(head), edit budget)
   Solution { order: found.order.map(task => head[task]) + tail, method: found.method }
-}
-
-// Returns the last time at which each task can finish at no cost.
-fn free_until(problem: Problem) -> List<Int> {
-  List.filled_by(problem.tasks.size, task => {
-    if problem.penalty(task, problem.end) == 0 { problem.end } else { problem.tasks[task].due }
-  })
 }
 
 fn find_core_order(problem: Problem, edit budget: Budget) -> Solution {
@@ -36,7 +30,7 @@ fn find_core_order(problem: Problem, edit budget: Budget) -> Solution {
 
   // Half is held back, so that a method that can't finish leaves something for the search.
   slow = budget.lend(budget.left / 2, (edit share) => slow_exact_method(problem, edit share))
-  slow else Solution { order: due_order.earliest_due_first(problem), method: :unfinished_search }
+  slow else search.find_order(problem, edit budget)
 }
 
 // Precedence only takes orders away. So where a rule ignores it, but the rule's order happens to

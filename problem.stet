@@ -129,6 +129,15 @@ pub fn Problem.penalty(self, task: Int, finish: Int) -> Int {
   }
 }
 
+// Returns the last time at which each task can finish at no cost.
+pub fn Problem.free_until(self) -> List<Int> {
+  List.filled_by(@tasks.size, task => if @penalty(task, @end) == 0 {
+    @end
+  } else {
+    @tasks[task].due
+  })
+}
+
 // The sum of the penalties in an order.
 pub fn Problem.cost(self, order: [Int]) -> Int {
   var cost = 0, now = 0

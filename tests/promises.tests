@@ -47,7 +47,7 @@ test "promises in a row are each the earliest safe time, and are all kept" (seed
   var rng = random.new(seed)
   for count in 0..5 {
     var jobs = random_jobs(edit rng, count, 0.25)
-    var plan = solve(jobs, goal)
+    var plan = solve(jobs, goal, budget: 2000)
     for name in ["x", "y"] {
       protected = on_time(plan)
       duration = rng.below(12)

@@ -116,7 +116,7 @@ test "overdue work with any other precedence is never wrongly called optimal" (s
   var rng = random.new(seed)
   for round in 0..rounds {
     jobs = random_jobs(edit rng, 4 + round % 5, 0.3).map(j => Job { ..j, due: 0 })
-    plan = solve(jobs, :weighted_delay)
+    plan = solve(jobs, :weighted_delay, budget: 0)
     expect not plan.is_optimal() or plan.cost == least_cost(jobs, :weighted_delay)
   }
 }

@@ -1,0 +1,22 @@
+import /tests/model { least_cost, random_jobs }
+
+test "moves keep the precedence, the times and the cost true" (seed: Int, is_count: Bool) {
+  var rng = random.new(seed), budget = Budget(1_000_000)
+  jobs = random_jobs(edit rng, 20, 0.15)
+  problem = Problem(jobs, if is_count { :late_jobs } else { :weighted_delay })
+  var line = Line(problem, problem.all_except([]))
+  for _ in 0..30 {
+    line.shake(problem, 20, edit rng, edit budget)
+    expect problem.allows(line.order) and line.order.sorted() == problem.all_except([])
+    expect line.cost == problem.cost(line.order)
+      and line.finishes == Line(problem, line.order).finishes
+  }
+}
+
+test "it finds the best order of a few jobs" {
+  var rng = random.new(each(0..10)), budget = Budget(20_000)
+  jobs = random_jobs(edit rng, 8, 0.15)
+  problem = Problem(jobs, each(:late_jobs, :weighted_delay))
+  order = improve(problem, problem.all_except([]), edit budget)
+  expect problem.cost(order) == least_cost(jobs, problem.goal)
+}
