@@ -13,6 +13,8 @@ pub table Method     | is_optimal: Bool {
   series_parallel    | true
   // The cheapest assignment of jobs to positions, for jobs that all take the same time.
   assignment         | true
+  // A search that ruled out every better order.
+  finished_search    | true
   // The best order that had been seen when the budget ran out.
   unfinished_search  | false
   // An earlier plan with a job added, which protects on-time jobs and doesn't minimize anything.

@@ -11,6 +11,7 @@ pub type Problem {
   pub readonly goal: Goal,
   pub readonly tasks: List<Task>,
   pub readonly predecessors: List<List<Int>>,
+  // Each of these lists is in ascending order.
   pub readonly successors: List<List<Int>>,
   // When the last task finishes, which is the same in every order.
   pub readonly end: Int,
@@ -107,6 +108,12 @@ pub fn Problem.only(self, order: [Int]) -> Problem {
 }
 
 pub fn Problem.has_precedence(self) -> Bool { @predecessors.any(earlier => not earlier.is_empty()) }
+
+// Whether `later` waits directly for `earlier`.
+pub fn Problem.is_linked(self, earlier: Int, later: Int) -> Bool {
+  waiting = @successors[earlier]
+  waiting.get(waiting.partition_point(task => task < later)) == later
+}
 
 // Whether an order of all the tasks has each one after its predecessors.
 pub fn Problem.allows(self, order: [Int]) -> Bool {

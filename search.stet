@@ -2,15 +2,31 @@
 import ./budget { Budget }
 import ./method { Solution }
 import ./methods/backward
+import ./methods/branch_and_bound
 import ./methods/due_order
 import ./methods/local_search
 import ./methods/moore_hodgson
 import ./methods/ratio
 import ./problem { Problem }
 
+const warm_up_passes = 100
+
 pub fn find_order(problem: Problem, edit budget: Budget) -> Solution {
-  order = local_search.improve(problem, first_guess(problem), edit budget)
-  Solution { order, method: :unfinished_search }
+  // The better the order that the exhaustive search starts from, the more it can skip.
+  count = problem.tasks.size
+  warm_up = Int(min(i128(count) * count * warm_up_passes, budget.left / 3))
+  guess = first_guess(problem)
+  good = budget.lend(warm_up, (edit share) => local_search.improve(problem, guess, edit share))
+  found = budget.lend(
+    budget.left / 3 * 2,
+    (edit share) => branch_and_bound.find_order(problem, good, edit share),
+  )
+  if found.method.is_optimal { return found }
+
+  Solution {
+    order: local_search.improve(problem, found.order, edit budget),
+    method: :unfinished_search,
+  }
 }
 
 // This takes about as long as a sort, so even a budget of 0 gets it.

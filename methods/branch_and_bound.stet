@@ -1,0 +1,169 @@
+// The exhaustive search. It chooses the last task, then the one before it, and so on, and skips
+// only choices that are shown to be no better than one that it does try.
+import bitset { BitSet }
+import ../budget { Budget }
+import ../method { Solution }
+import ../problem { Problem }
+import ./bounds { Bounds }
+import ./ratio
+
+// The most sets to remember. Past this the search is only slower, and its memory stops growing.
+const most_remembered = 1 << 20
+
+// What a choice costs besides its looks at each task, mostly to look its set up.
+const steps_per_choice = 40
+
+// Returns an order that costs no more than `known`, which is optimal if the search finishes.
+pub fn find_order(problem: Problem, known: [Int], edit budget: Budget) -> Solution {
+  limits = bounds.prepare(problem, edit budget)
+    else return Solution { order: known, method: :unfinished_search }
+
+  var search = Search {
+    limits,
+    candidates: known.reversed(),
+    best: known,
+    best_cost: problem.cost(known),
+    unplaced: BitSet.new().complement(known.size),
+    waited_for_by: problem.successors.map(later => later.size),
+    now: problem.end,
+  }
+
+  is_finished = search.run(problem, edit budget)
+  Solution {
+    order: search.best,
+    method: if is_finished { :finished_search } else { :unfinished_search },
+  }
+}
+
+type Search {
+  limits: Bounds,
+  // Every task, in the order to try them.
+  candidates: List<Int>,
+  best: List<Int>,
+  best_cost: Int,
+  // The tasks that have been placed, last first, and their cost.
+  tail: List<Int> = [],
+  tail_cost: Int = 0,
+  unplaced: BitSet,
+  // For each task, how many unplaced ones wait for it.
+  waited_for_by: List<Int>,
+  // When the unplaced tasks end and the tail starts.
+  now: Int,
+  // The cheapest tail that has been tried after each set of unplaced tasks.
+  cheapest_tails: Map<List<u64>, Int> = Map(),
+}
+
+// The candidates that are still to be tried for one position, as a range of their list.
+data Choices { next: Int, end: Int, is_forced: Bool }
+
+// Returns whether it finished. It keeps its own stack, since that gets as deep as there are tasks.
+fn Search.run(edit self, problem: Problem, edit budget: Budget) -> Bool {
+  if @limits.least_cost(problem, @unplaced) >= @best_cost { return true }
+  var stack: List<Choices> = [@choices(problem)]
+  while stack.pop() is some(choices) {
+    at = @next_ready(choices) else {
+      if not @tail.is_empty() { @take_back(problem) }
+      continue
+    }
+
+    stack.push(Choices { ..choices, next: at + 1 })
+    task = @candidates[at]
+    if not budget.spend(@candidates.size) { return false }
+    if not choices.is_forced
+        and (@gains_by_waiting(problem, task) or @has_better_rival(problem, task)) {
+      continue
+    }
+
+    if not budget.spend(2 * @candidates.size + steps_per_choice) { return false }
+    @place(problem, task)
+    if @is_promising(problem) { stack.push(@choices(problem)) } else { @take_back(problem) }
+  }
+
+  true
+}
+
+fn Search.is_ready(self, task: Int) -> Bool { @waited_for_by[task] == 0 and @unplaced.has(task) }
+
+fn Search.next_ready(self, choices: Choices) -> Int? {
+  choices.next + try @candidates[choices.next..choices.end].find_where(task => @is_ready(task))
+}
+
+// A task that costs no more here than anywhere else is the only choice that has to be tried.
+fn Search.choices(self, problem: Problem) -> Choices {
+  forced = @candidates.find_where(task => {
+    @is_ready(task)
+      and (problem.penalty(task, @now) == 0
+        or (problem.goal is :late_jobs and @limits.is_doomed[task]))
+  })
+
+  at = forced else return Choices { next: 0, end: @candidates.size, is_forced: false }
+  Choices { next: at, end: at + 1, is_forced: true }
+}
+
+// Whether the tail would be strictly cheaper with this task further back in it than at its front.
+fn Search.gains_by_waiting(self, problem: Problem, task: Int) -> Bool {
+  duration = problem.tasks[task].duration
+  cost_here = problem.penalty(task, @now)
+  var finish = @now, saved = 0
+  for passed in reverse @tail {
+    if problem.is_linked(task, passed) { return false }
+    finish += problem.tasks[passed].duration
+    saved += problem.penalty(passed, finish) - problem.penalty(passed, finish - duration)
+    if problem.penalty(task, finish) - cost_here < saved { return true }
+  }
+
+  false
+}
+
+// Whether some other task could always trade places with this one, and go last, for no more cost.
+// A rival has to rank higher, so that two alike don't rule each other out.
+fn Search.has_better_rival(self, problem: Problem, task: Int) -> Bool {
+  if not problem.predecessors[task].is_empty() { return false }
+  a = problem.tasks[task]
+  @candidates.any(rival => {
+    b = problem.tasks[rival]
+    @is_ready(rival)
+      and (a.duration, task) < (b.duration, rival)
+      and if problem.goal is :late_jobs {
+        // Both would be late here, and this one is on time in any place where its rival is.
+        a.due - a.duration >= b.due - b.duration
+      } else {
+        ratio.goes_before(a, b)
+      }
+  })
+}
+
+// Whether the unplaced tasks are worth ordering. It also records what this tail has shown.
+fn Search.is_promising(edit self, problem: Problem) -> Bool {
+  if @tail_cost >= @best_cost { return false }
+  if @tail.size == @candidates.size {
+    @best = @tail.reversed()
+    @best_cost = @tail_cost
+    return false
+  }
+
+  if edit @cheapest_tails.get(@unplaced.key()) is some(cheapest) {
+    if cheapest <= @tail_cost { return false }
+    cheapest = @tail_cost
+  } else if @cheapest_tails.size < most_remembered {
+    @cheapest_tails[@unplaced.key()] = @tail_cost
+  }
+
+  @tail_cost + @limits.least_cost(problem, @unplaced) < @best_cost
+}
+
+fn Search.place(edit self, problem: Problem, task: Int) {
+  @tail.push(task)
+  @tail_cost += problem.penalty(task, @now)
+  @now -= problem.tasks[task].duration
+  @unplaced.remove(task)
+  for earlier in problem.predecessors[task] { @waited_for_by[earlier] -= 1 }
+}
+
+fn Search.take_back(edit self, problem: Problem) {
+  task = @tail.pop() else panic("only a placed task is taken back")
+  @now += problem.tasks[task].duration
+  @tail_cost -= problem.penalty(task, @now)
+  @unplaced.add(task)
+  for earlier in problem.predecessors[task] { @waited_for_by[earlier] += 1 }
+}

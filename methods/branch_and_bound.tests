@@ -1,0 +1,16 @@
+import random
+import /tests/model { least_cost, random_jobs }
+
+// Through `solve`, the local search has usually found the best order already, and would hide a
+// choice that was wrongly skipped. So this starts from the jobs' own order.
+test "from a poor start, it finishes with the least cost" (seed: Int, is_count: Bool) {
+  var rng = random.new(seed)
+  for round in 0..20 {
+    jobs = random_jobs(edit rng, round % 10, F64(round % 3) * 0.15)
+    problem = Problem(jobs, if is_count { :late_jobs } else { :weighted_delay })
+    var budget = Budget(10_000_000)
+    found = find_order(problem, problem.all_except([]), edit budget)
+    expect found.method == :finished_search and problem.allows(found.order)
+    expect problem.cost(found.order) == least_cost(jobs, problem.goal)
+  }
+}
