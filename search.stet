@@ -31,13 +31,20 @@ pub fn find_order(problem: Problem, edit budget: Budget) -> Solution {
 
 // This takes about as long as a sort, so even a budget of 0 gets it.
 fn first_guess(problem: Problem) -> List<Int> {
-  guide = if problem.goal is :late_jobs {
-    moore_hodgson.fewest_late(problem)
+  var guides: List<List<Int>> = []
+  if problem.goal is :late_jobs {
+    // Moore and Hodgson's choice suits a few links. With many, it's better to give up long tasks.
+    guides.push(moore_hodgson.fewest_late(problem))
+    guides.push(problem.order_by(task => problem.tasks[task].duration))
   } else {
-    ratio.densest_first(problem)
+    guides.push(ratio.densest_first(problem))
   }
 
-  guess = backward.guess_from_end(problem, guide)
-  by_due = due_order.earliest_due_first(problem)
-  if problem.cost(guess) < problem.cost(by_due) { guess } else { by_due }
+  var best = due_order.earliest_due_first(problem)
+  for guide in guides {
+    guess = backward.guess_from_end(problem, guide)
+    if problem.cost(guess) < problem.cost(best) { best = guess }
+  }
+
+  best
 }

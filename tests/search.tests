@@ -44,3 +44,15 @@ test "an unlimited budget isn't used up on a small problem" {
   jobs = [job("a", 3, 3), job("b", 2, 4, 5, ["a"]), job("c", 2, 2, 2), job("d", 1, 6, 3)]
   expect solve(jobs, :weighted_delay, Int.max_value()).method == :finished_search
 }
+
+test "with no budget at all, a long job is still given up to save short ones" {
+  jobs = [
+    job("setup", 4, 4),
+    job("short", 1, 7, after: ["setup"]),
+    job("long", 3, 6),
+    job("a", 1, 6),
+    job("b", 1, 7),
+  ]
+
+  expect solve(jobs, :late_jobs, budget: 0).cost == 1
+}
