@@ -3,6 +3,7 @@ import ./budget { Budget }
 import ./method { Method, Solution }
 import ./methods/assignment
 import ./methods/backward
+import ./methods/decomposition
 import ./methods/due_order
 import ./methods/moore_hodgson
 import ./methods/ratio
@@ -65,11 +66,12 @@ fn delay_rule(problem: Problem) -> Solution? {
 fn slow_exact_method(problem: Problem, edit share: Budget) -> Solution? {
   if problem.goal is not :weighted_delay or problem.has_precedence() { return none }
   if assignment.applies(problem) {
-    return Solution {
-      order: try assignment.cheapest_order(problem, edit share),
-      method: :assignment,
-    }
+    order = try assignment.cheapest_order(problem, edit share)
+    Solution { order, method: :assignment }
+  } else if decomposition.applies(problem) {
+    order = try decomposition.cheapest_order(problem, edit share)
+    Solution { order, method: :decomposition }
+  } else {
+    none
   }
-
-  none
 }

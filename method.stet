@@ -13,6 +13,8 @@ pub table Method     | is_optimal: Bool {
   series_parallel    | true
   // The cheapest assignment of jobs to positions, for jobs that all take the same time.
   assignment         | true
+  // Lawler's splitting around the longest job, for jobs that all have the same weight.
+  decomposition      | true
   // A search that ruled out every better order.
   finished_search    | true
   // The best order that had been seen when the budget ran out.

@@ -140,3 +140,23 @@ test "an assignment that the budget cuts short isn't called optimal" {
   expect solve(jobs, :weighted_delay).method == :assignment
   expect solve(jobs, :weighted_delay, budget: 4).method == :unfinished_search
 }
+
+test "weighted delay is exact for jobs of one weight" (seed: Int) {
+  var rng = random.new(seed)
+  for round in 0..rounds {
+    jobs = random_jobs(edit rng, round % 10).map(j => Job { ..j, weight: 3 })
+    expect_exact(jobs, :weighted_delay, [
+      :smith_ratio,
+      :agreeable_order,
+      :series_parallel,
+      :assignment,
+      :decomposition,
+    ])
+  }
+}
+
+test "a decomposition that the budget cuts short isn't called optimal" {
+  jobs = [job("a", 5, 5), job("b", 2, 6), job("c", 3, 7), job("d", 1, 8)]
+  expect solve(jobs, :weighted_delay).method == :decomposition
+  expect solve(jobs, :weighted_delay, budget: 20).method == :unfinished_search
+}

@@ -1,0 +1,112 @@
+// The exact method for tasks of one weight, without precedence (Lawler 1977). Some best order has
+// the longest task right after all the others that are due by some time, and before all the rest.
+// That splits the problem into two of the same kind, and their answers are worth remembering.
+import ../budget { Budget }
+import ../problem { Problem }
+
+// What a visit to a part costs besides its looks at each task, mostly to look parts up.
+const steps_per_visit = 60
+
+pub fn applies(problem: Problem) -> Bool {
+  problem.tasks.all(task => task.weight == problem.tasks[0].weight)
+}
+
+// Returns none if the budget runs out.
+pub fn cheapest_order(problem: Problem, edit budget: Budget) -> List<Int>? {
+  by_due = problem.order_by(task => (problem.tasks[task].due, problem.tasks[task].duration))
+  sorted = problem.only(by_due)
+  whole = part_of(sorted, sorted.all_except([]), 0) else return by_due
+  answers = try solve_parts(sorted, whole, edit budget)
+  assemble(whole, answers).map(task => by_due[task])
+}
+
+// The tasks from `first` to `last` that are no longer than `longest`, run from the time `start`.
+// From here on, tasks are numbered by due time, and the later of two alike counts as the longer.
+data Part { first: Int, last: Int, longest: Int, start: Int }
+
+// One place for a part's longest task, and what that task costs there.
+data Split { before: Part?, after: Part?, penalty: Int }
+
+data Answer { split: Split, cost: Int }
+
+fn length(problem: Problem, task: Int) -> (Int, Int) { (problem.tasks[task].duration, task) }
+
+fn part_of(problem: Problem, members: [Int], start: Int) -> Part? {
+  longest = try members.max_by(task => length(problem, task))
+  Part { first: members[0], last: members[members.size - 1], longest, start }
+}
+
+// It keeps its own stack, since that gets as deep as there are tasks.
+fn solve_parts(problem: Problem, whole: Part, edit budget: Budget) -> Map<Part, Answer>? {
+  var answers = Map<Part, Answer>(), stack: List<Part> = [whole]
+  while stack.pop() is some(part) {
+    if answers.has(part) { continue }
+    splits = try splits_of(problem, part, edit budget)
+    unsolved = splits.flat_map(split => sides(split)).filter(side => not answers.has(side))
+    if unsolved.is_empty() {
+      options = splits.map(split => {
+        Answer { split, cost: split.penalty + sides(split).sum(side => answers[side].cost) }
+      })
+
+      answers[part] = options.min_by(option => option.cost) else panic("one place always remains")
+    } else {
+      stack.push(part)
+      stack.extend(unsolved)
+    }
+  }
+
+  answers
+}
+
+fn sides(split: Split) -> List<Part> { [split.before, split.after].filter_map(side => side) }
+
+// Returns the places for the longest task that can't be ruled out (Szwarc 1993). It has to finish
+// before the next task is due, and no sooner than the due time plus the duration of each less
+// urgent task that it lets go first.
+fn splits_of(problem: Problem, part: Part, edit budget: Budget) -> List<Split>? {
+  if not budget.spend(part.last - part.first + steps_per_visit) { return none }
+  var others = List<Int>()
+  for task in part.first..=part.last {
+    if length(problem, task) < length(problem, part.longest) { others.push(task) }
+  }
+
+  var splits = List<Split>(), not_before = i128.min_value()
+  var finish = part.start + problem.tasks[part.longest].duration
+  for count in 0..=others.size {
+    next = others.get(count)
+    is_ruled_out = next is some(task) and (task < part.longest or finish >= problem.tasks[task].due)
+    if not is_ruled_out and finish >= not_before {
+      if not budget.spend(others.size + steps_per_visit) { return none }
+      splits.push(Split {
+        before: part_of(problem, others[..count], part.start),
+        after: part_of(problem, others[count..], finish),
+        penalty: problem.penalty(part.longest, finish),
+      })
+    }
+
+    if next is some(task) {
+      passing = problem.tasks[task]
+      finish += passing.duration
+      if task > part.longest {
+        not_before = max(not_before, i128(passing.due) + passing.duration)
+      }
+    }
+  }
+
+  splits
+}
+
+// Lists each part's tasks before its longest, then that one, and then those after it.
+fn assemble(whole: Part, answers: Map<Part, Answer>) -> List<Int> {
+  var order = List<Int>(), opened = List<Part>(), next: Part? = whole
+  loop {
+    while next is some(part) {
+      opened.push(part)
+      next = answers[part].split.before
+    }
+
+    done = opened.pop() else return order
+    order.push(done.longest)
+    next = answers[done].split.after
+  }
+}
