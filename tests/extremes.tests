@@ -1,0 +1,71 @@
+// Numbers near the ends of Int are either refused or solved exactly, and never overflow.
+import deadlines { Goal, Job, solve }
+import random
+import ./model { least_cost, random_jobs }
+
+// Scales the times and the weights so that their products come close to the limit.
+fn scaled(jobs: [Job], time_bits: Int, weight_bits: Int) -> List<Job> {
+  jobs.map(j => Job {
+    ..j,
+    duration: j.duration << time_bits,
+    due: j.due << time_bits,
+    weight: j.weight << weight_bits,
+  })
+}
+
+test "the largest numbers that are accepted get the least cost" (seed: Int, goal: Goal) {
+  var rng = random.new(seed)
+  for round in 0..8 {
+    var small = random_jobs(edit rng, 6, F64(round % 2) * 0.2)
+    for edit j in small {
+      if round == 2 { j.duration = 3 }
+      if round == 4 { j.weight = 1 }
+    }
+
+    time_bits = rng.between(0, 54)
+    for weight_bits in reverse 0..=min(62 - time_bits, 57) {
+      jobs = scaled(small, time_bits, weight_bits)
+      plan = solve(jobs, goal) catch :too_large { continue }
+      expect plan.is_optimal() and plan.cost == least_cost(jobs, goal)
+      break
+    }
+  }
+}
+
+test "any numbers are solved or refused" (
+  numbers: [(Int, Int, Int, Bool); 4],
+  goal: Goal,
+  extra: Int,
+) {
+  var jobs = List<Job>()
+  for at, (duration, due, weight, is_linked) in numbers {
+    after: List<Text> = if is_linked and at > 0 { ["j{at / 2}"] } else { [] }
+    jobs.push(Job {
+      name: "j{at}",
+      duration: duration & Int.max_value(),
+      due,
+      weight: weight & Int.max_value(),
+      after,
+    })
+  }
+
+  var plan = solve(jobs, goal) catch :too_large { return }
+  expect plan.is_optimal() and plan.cost == least_cost(jobs, goal)
+
+  duration = extra & Int.max_value()
+  due = plan.promise(duration) catch :too_large { return }
+  plan.add(Job { name: "new", duration, due }) catch :too_large { return }
+}
+
+test "times at both ends of Int" {
+  most = Int.max_value()
+  jobs = [
+    Job { name: "long", duration: most - 2, due: 0, weight: 0 },
+    Job { name: "someday", duration: 1, due: most, after: ["long"] },
+    Job { name: "soon", duration: 1, due: 1 },
+  ]
+
+  goal = each(Goal.all)
+  expect solve(jobs, goal).cost == least_cost(jobs, goal)
+  expect solve([Job { name: "ancient", duration: 0, due: -most }], :worst_lateness).cost == most
+}
