@@ -27,7 +27,7 @@ pub fn find_order(problem: Problem, edit budget: Budget) -> Solution {
 
 fn find_core_order(problem: Problem, edit budget: Budget) -> Solution {
   exact = if problem.goal is :late_jobs { late_jobs_rule(problem) } else { delay_rule(problem) }
-  if exact is some(solution) { return solution }
+  if (exact else only_order(problem)) is some(solution) { return solution }
 
   // Half is held back, so that a method that can't finish leaves something for the search.
   slow = budget.lend(budget.left / 2, (edit share) => slow_exact_method(problem, edit share))
@@ -60,6 +60,12 @@ fn delay_rule(problem: Problem) -> Solution? {
   } else {
     none
   }
+}
+
+fn only_order(problem: Problem) -> Solution? {
+  order = problem.all_except([])
+  is_chain = order.all(task => task == 0 or problem.is_linked(task - 1, task))
+  if is_chain { Solution { order, method: :only_order } } else { none }
 }
 
 // These are for weighted delay without precedence. They take too long to run without a budget.

@@ -3,6 +3,8 @@
 pub table Method     | is_optimal: Bool {
   // Earliest due time first, where a job is also due in time for those that wait for it.
   earliest_due_first | true
+  // Precedence leaves no choice, apart from jobs that cost nothing at the end.
+  only_order         | true
   // Go by due time, and give up the longest job so far whenever one would be late.
   moore_hodgson      | true
   // Most weight for each unit of time first, which is exact if that leaves no job early.

@@ -160,3 +160,9 @@ test "a decomposition that the budget cuts short isn't called optimal" {
   expect solve(jobs, :weighted_delay).method == :decomposition
   expect solve(jobs, :weighted_delay, budget: 20).method == :unfinished_search
 }
+
+test "a single chain needs no search" {
+  jobs = [job("c", 1, 3, 9, ["b"]), job("b", 2, 9, 1, ["a"]), job("a", 5, 1)]
+  plan = solve(jobs, each(Goal.late_jobs, :weighted_delay), budget: 0)
+  expect plan.order() == ["a", "b", "c"] and plan.method == :only_order and plan.is_optimal()
+}
