@@ -14,3 +14,13 @@
 5. Adding a job at its promised time gets it done by then, and never makes an on-time job late.
 6. No earlier time could have been promised safely.
 7. However hard my problem is, the search stops at my budget, and I still get a usable order.
+
+## Other rules
+- A job that finishes exactly at its due time is on time.
+- A due time may be negative, and a duration or a weight may be 0. A plan of no jobs costs 0.
+- Names are compared exactly, and naming a predecessor twice is the same as naming it once.
+- `:too_large` goes by the worst that any order could do, so a list can be refused though its best order would fit.
+- A negative budget is the caller's mistake, and panics. A budget of 0 still gets every method that isn't budgeted, and otherwise a first guess.
+- The assignment and the decomposition get half of the budget. If that isn't enough, the search gets the rest.
+- A promise reserves nothing until its job is added.
+- `add` puts a job as late as its due time allows, and its plan is never called optimal.
