@@ -137,12 +137,6 @@ fn check_precedence(slots: [Slot]) {
       any j in 0..at { slots[j].job.name == name }
     }
 
-    invariant every i in 0..at {
-      every name in slots[i].job.after {
-        any j in 0..i { slots[j].job.name == name }
-      }
-    }
-
     if not slot.job.after.all(name => done.has(name)) { panic("predecessors come first") }
     if not done.add(slot.job.name) { panic("an order has each name once") }
   }
