@@ -70,25 +70,22 @@ pub fn least_cost(jobs: [Job], goal: Goal) -> Int {
   best[best.size - 1] else panic("the jobs have no cycle")
 }
 
-// The earliest that the last job finishes, in any order where the protected jobs are on time.
+// The earliest that the last job finishes, in any order where the protected jobs are on time. For
+// each set of jobs that could be done first, it tries every safe way to go on.
 pub fn earliest_safe_finish(jobs: [Job], protected: [Text]) -> Int {
-  newcomer = jobs.size - 1
-  earliest_from(jobs, protected, 0, newcomer) else panic("the new job can always go last")
-}
-
-// Tries every way to go on from the jobs that are done. It returns none if no way is safe.
-fn earliest_from(jobs: [Job], protected: [Text], done: Int, newcomer: Int) -> Int? {
-  if done == (1 << jobs.size) - 1 { return Int.max_value() }
-  var finishes = List<Int>()
-  for at, next in jobs {
-    finish = time_for(jobs, done) + next.duration
-    if not can_follow(jobs, done, at) or (protected.has(next.name) and finish > next.due) {
-      continue
+  is_protected = jobs.map(each_job => protected.has(each_job.name))
+  var earliest = List<Int?>.filled(1 << jobs.size, none)
+  earliest[earliest.size - 1] = Int.max_value()
+  for done in reverse 0..earliest.size - 1 {
+    now = time_for(jobs, done)
+    for at, next in jobs {
+      finish = now + next.duration
+      if (is_protected[at] and finish > next.due) or not can_follow(jobs, done, at) { continue }
+      later = earliest[done | (1 << at)] else continue
+      found = if at == jobs.size - 1 { finish } else { later }
+      earliest[done] = min(earliest[done] else found, found)
     }
-
-    later = earliest_from(jobs, protected, done | (1 << at), newcomer) else continue
-    finishes.push(if at == newcomer { finish } else { later })
   }
 
-  finishes.min()
+  earliest[0] else panic("the new job can always go last")
 }

@@ -32,6 +32,9 @@ test "a job that's refused changes nothing" {
   expect plan.add(job("b", 1, 3)) fails :too_soon(4)
   expect plan.add(job("a", 1, 9)) fails :duplicate_name("a")
   expect plan.add(job("b", 1, 9, after: ["c"])) fails :unknown_predecessor("c")
+  expect plan.add(job("b", 1, 9, after: ["a", "b"])) fails :cycle(["b"])
+  expect plan.add(job("b", -1, 9)) fails :negative_duration("b")
+  expect plan.add(job("b", 1, 9, -1)) fails :negative_weight("b")
   expect plan.add(job("b", 1, 9, Int.max_value())) fails :too_large
   expect plan.promise(-1) fails :negative_duration(_)
   expect plan.promise(1, ["c"]) fails :unknown_predecessor("c")
@@ -45,13 +48,13 @@ test "a job with no deadline never holds up a promise" {
 
 test "promises in a row are each the earliest safe time, and are all kept" (seed: Int, goal: Goal) {
   var rng = random.new(seed)
-  for count in 0..5 {
+  for count in 0..=8 {
     var jobs = random_jobs(edit rng, count, 0.25)
     var plan = solve(jobs, goal, budget: 2000)
     for name in ["x", "y"] {
       protected = on_time(plan)
       duration = rng.below(12)
-      after = rng.sample(plan.order(), rng.below(2))
+      after = rng.sample(plan.order(), rng.below(4))
       due = plan.promise(duration, after)
       newcomer = job(name, duration, due, 1, after)
       jobs.push(newcomer)
@@ -63,4 +66,12 @@ test "promises in a row are each the earliest safe time, and are all kept" (seed
       expect Set.of(on_time(plan)).has_all(Set.of(protected + [name]))
     }
   }
+}
+
+test "a new job waits for every name in its list, however often it's named" {
+  var plan = solve([job("a", 1, 50), job("b", 2, 50), job("c", 4, 50)], :late_jobs)
+  expect plan.promise(8, ["c", "a", "c"]) == 13
+  expect plan.promise(8, ["a", "d"]) fails :unknown_predecessor("d")
+  plan.add(job("new", 8, 13, after: ["c", "a", "c"]))
+  expect plan.order() == ["a", "c", "new", "b"]
 }
