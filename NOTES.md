@@ -20,6 +20,7 @@
 - A due time may be negative, and a duration or a weight may be 0. A plan of no jobs costs 0.
 - Names are compared exactly, and naming a predecessor twice is the same as naming it once.
 - `:too_large` goes by the worst that any order could do, so a list can be refused though its best order would fit.
+- `promise` and `add` refuse the same durations as `:too_large`. They go by what each late job would cost if it came last, so the new job's weight is never the reason.
 - A negative budget is the caller's mistake, and panics. A budget of 0 still gets every method that isn't budgeted, and otherwise a first guess.
 - The assignment and the decomposition get half of the budget. If that isn't enough, the search gets the rest.
 - A promise reserves nothing until its job is added.

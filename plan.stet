@@ -32,7 +32,7 @@ pub fn Plan.order(self) -> List<Text> { @slots.map(slot => slot.job.name) }
 // the jobs named in `after`. No order finishes it sooner without making an on-time job late. A
 // promise reserves nothing, so add the job before you ask for the next.
 pub fn Plan.promise(self, duration: Int, after: [Text] = []) -> Int fails Refusal {
-  promising.earliest_finish(@slots, duration, after)
+  promising.earliest_finish(@slots, @goal, duration, after)
 }
 
 // Adds a job so that it's on time, and so is every job that was. It may reorder the others, and

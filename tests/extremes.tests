@@ -36,6 +36,7 @@ test "any numbers are solved or refused" (
   numbers: [(Int, Int, Int, Bool); 4],
   goal: Goal,
   extra: Int,
+  extra_weight: Int,
 ) {
   var jobs = List<Job>()
   for at, (duration, due, weight, is_linked) in numbers {
@@ -54,7 +55,29 @@ test "any numbers are solved or refused" (
 
   duration = extra & Int.max_value()
   due = plan.promise(duration) catch :too_large { return }
-  plan.add(Job { name: "new", duration, due }) catch :too_large { return }
+  plan.add(Job { name: "new", duration, due, weight: extra_weight & Int.max_value() })
+}
+
+test "no time is promised for a job that would make the cost too large" {
+  jobs = [Job { name: "heavy", duration: 1, due: 0, weight: 1 << 40 }]
+  var plan = solve(jobs, :weighted_delay)
+  expect plan.promise(1 << 30) fails :too_large
+  expect plan.add(Job { name: "new", duration: 1 << 30, due: 1 << 30 }) fails :too_large
+  expect solve(jobs, :late_jobs).promise(1 << 30) == 1 << 30
+
+  longest = (1 << 23) - 2
+  expect plan.promise(longest + 1) fails :too_large
+  plan.add(Job { name: "new", duration: longest, due: plan.promise(longest) })
+  expect plan.cost == (longest + 1) << 40
+}
+
+test "a promise is kept however heavy its job is, and so is the next one" {
+  var plan = solve([Job { name: "late", duration: 3, due: 0 }], :weighted_delay)
+  for name in ["x", "y"] {
+    plan.add(Job { name, duration: 2, due: plan.promise(2), weight: Int.max_value() })
+  }
+
+  expect plan.order() == ["x", "y", "late"] and plan.cost == 7
 }
 
 test "times at both ends of Int" {

@@ -35,7 +35,7 @@ test "a job that's refused changes nothing" {
   expect plan.add(job("b", 1, 9, after: ["a", "b"])) fails :cycle(["b"])
   expect plan.add(job("b", -1, 9)) fails :negative_duration("b")
   expect plan.add(job("b", 1, 9, -1)) fails :negative_weight("b")
-  expect plan.add(job("b", 1, 9, Int.max_value())) fails :too_large
+  expect plan.add(job("b", Int.max_value(), 9)) fails :too_large
   expect plan.promise(-1) fails :negative_duration(_)
   expect plan.promise(1, ["c"]) fails :unknown_predecessor("c")
   expect plan.promise(Int.max_value()) fails :too_large
