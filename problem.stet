@@ -61,34 +61,42 @@ fn find_predecessors(jobs: [Job]) -> List<List<Int>> {
     positions[job.name] = at
   }
 
-  jobs.map(job => {
-    var found =
-      job.after.map(name => positions.get(name) else fail Refusal.unknown_predecessor(name))
-    found.sort()
-    found.dedup()
-    found
-  })
+  jobs.map(job => positions_of(job.after, positions))
+}
+
+// Returns the positions of the jobs with these names, in ascending order and with no repeats.
+pub fn positions_of(names: [Text], positions: Map<Text, Int>) -> List<Int> {
+  var found = names.map(name => positions.get(name) else fail Refusal.unknown_predecessor(name))
+  found.sort()
+  found.dedup()
+  found
 }
 
 // Makes a problem of the tasks in `order`, which has to list each one after all its predecessors.
 fn renumbered(goal: Goal, tasks: [Task], predecessors: [List<Int>], order: [Int]) -> Problem {
   var new_index = List<Int?>.filled(tasks.size, none)
   var new_predecessors = List<List<Int>>()
-  var successors = List.filled(order.size, List<Int>())
   for at, task in order {
     earlier = predecessors[task].map(each => new_index[each] else panic("predecessors come first"))
-    for each in earlier { successors[each].push(at) }
     new_predecessors.push(earlier)
     new_index[task] = at
   }
 
-  Problem {
-    goal,
-    tasks: order.map(task => tasks[task]),
-    predecessors: new_predecessors,
-    successors,
-    end: order.sum(task => tasks[task].duration),
+  Problem.of_tasks(goal, order.map(task => tasks[task]), new_predecessors)
+}
+
+// Makes a problem of tasks that each come after their predecessors already.
+pub fn Problem.of_tasks(
+  goal: Goal,
+  take tasks: List<Task>,
+  take predecessors: List<List<Int>>,
+) -> Problem {
+  var successors = List.filled(tasks.size, List<Int>())
+  for task, earlier in predecessors {
+    for each in earlier { successors[each].push(task) }
   }
+
+  Problem { goal, end: tasks.sum(task => task.duration), tasks, predecessors, successors }
 }
 
 // Returns every task's index, sorted by a key.

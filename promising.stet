@@ -2,45 +2,63 @@
 import ./input { Goal, Job, Refusal }
 import ./methods/backward
 import ./plan { Slot }
-import ./problem { Problem }
+import ./problem { Problem, Task, positions_of }
 
 const no_deadline = Int.max_value()
+const before_start = -1
 
 // Returns the earliest that the new job can finish. That's when it runs just before all the jobs
-// that can wait for it.
+// that can wait for it. With a deadline that it can't meet, those are just the ones that get
+// placed.
 pub fn earliest_finish(slots: [Slot], goal: Goal, duration: Int, after: [Text]) -> Int {
   if duration < 0 { fail Refusal.negative_duration("the new job") }
   check_fits(slots, goal, duration)
-  names = Set.of(slots.map(slot => slot.job.name))
-  for name in after {
-    if not names.has(name) { fail Refusal.unknown_predecessor(name) }
-  }
-
-  problem = Problem(slots.map(slot => slot.job), :late_jobs)
-  end = problem.end + duration
-  needed = Set.of(after)
-
-  // The problem's times leave out the new job, so a job that follows it has that much less.
-  deadlines = problem.tasks.map(task => {
-    slot = slots[task.job]
-    if needed.has(slot.job.name) { Int.min_value() } else { deadline(slot) - duration }
-  })
-
-  end - backward.fill_from_end(problem, deadlines).sum(task => problem.tasks[task].duration)
+  problem = with_new_job(slots, duration, after)
+  tail = backward.fill_from_end(problem, deadlines_with(slots, before_start))
+  problem.end - tail.sum(task => problem.tasks[task].duration)
 }
 
 // Returns an order of positions in slots, where slots.size stands for the new job. That goes as
 // late as its due time allows, so that it disturbs the others least.
 pub fn order_with(slots: [Slot], job: Job, goal: Goal) -> List<Int> {
-  problem = Problem(slots.map(slot => slot.job) + [job], :late_jobs)
+  if job.duration < 0 { fail Refusal.negative_duration(job.name) }
+  if job.weight < 0 { fail Refusal.negative_weight(job.name) }
   check_fits(slots, goal, job.duration)
-  deadlines = slots.map(slot => deadline(slot)) + [job.due]
-  order = backward.fill_from_end(problem, problem.tasks.map(task => deadlines[task.job]))
+  if slots.any(slot => slot.job.name == job.name) { fail Refusal.duplicate_name(job.name) }
+  if job.after.has(job.name) { fail Refusal.cycle([job.name]) }
+
+  problem = with_new_job(slots, job.duration, job.after)
+  order = backward.fill_from_end(problem, deadlines_with(slots, job.due))
   if order.size < problem.tasks.size {
     fail Refusal.too_soon(earliest_finish(slots, goal, job.duration, job.after))
   }
 
-  order.map(task => problem.tasks[task].job)
+  order
+}
+
+// Returns a task for each slot, and then one for the new job. Finding room only reads their
+// durations and their links.
+fn with_new_job(slots: [Slot], duration: Int, after: [Text]) -> Problem {
+  var positions = Map<Text, Int>(), predecessors = List<List<Int>>()
+  for at, slot in slots {
+    predecessors.push(positions_of(slot.job.after, positions))
+    positions[slot.job.name] = at
+  }
+
+  predecessors.push(positions_of(after, positions))
+  durations = slots.map(slot => slot.job.duration) + [duration]
+  tasks = List.filled_by(durations.size, at => Task {
+    job: at,
+    duration: durations[at],
+    due: 0,
+    weight: 0,
+  })
+
+  Problem.of_tasks(:late_jobs, tasks, predecessors)
+}
+
+fn deadlines_with(slots: [Slot], due: Int) -> List<Int> {
+  slots.map(slot => if slot.is_late() { no_deadline } else { slot.job.due }) + [due]
 }
 
 // Refuses a new job unless the times and the cost would fit in an Int, even if each late job came
@@ -57,8 +75,4 @@ fn check_fits(slots: [Slot], goal: Goal, duration: Int) {
       worst_cost = worst_cost.checked_add(cost) else fail Refusal.too_large
     }
   }
-}
-
-fn deadline(slot: Slot) -> Int {
-  if slot.is_late() { no_deadline } else { slot.job.due }
 }
