@@ -18,7 +18,7 @@ pub type Plan {
   pub readonly cost: Int,
   pub readonly method: Method,
 }
-  claim has_true_times(@slots) and never_overlap(@slots)
+  claim has_true_times(@slots) and never_overlap(@slots) and has_no_negatives(@slots)
   claim has_unique_names(@slots) and waits_for_predecessors(@slots)
   claim is_cost_of(@cost, @slots, @goal)
 
@@ -88,6 +88,7 @@ fn check_kept_on_time(before: [Slot], after: [Slot], added: Job) {
 // Makes the plan that runs the jobs in this order, which lists their positions. It panics if the
 // order isn't valid, since that's a bug in the method that proposed it.
 pub fn make_plan(jobs: [Job], order: [Int], goal: Goal, method: Method) -> Plan {
+  proved require every job in jobs { job.duration >= 0 and job.weight >= 0 }
   claim has_exactly(result.slots, jobs) and result.goal == goal and result.method == method
 
   slots = lay_out(jobs, order)
@@ -171,6 +172,10 @@ spec fn has_true_times(slots: [Slot]) -> Bool {
       and slot.finish == slot.start + slot.job.duration
       and slot.lateness == slot.finish - slot.job.due
   }
+}
+
+pub spec fn has_no_negatives(slots: [Slot]) -> Bool {
+  every slot in slots { slot.job.duration >= 0 and slot.job.weight >= 0 }
 }
 
 spec fn never_overlap(slots: [Slot]) -> Bool {

@@ -16,9 +16,18 @@ pub type Problem {
   // When the last task finishes, which is the same in every order.
   pub readonly end: Int,
 }
+  claim @predecessors.size == @tasks.size and @successors.size == @tasks.size
+  claim every task in @tasks { task.duration >= 0 }
+  claim @end == @tasks.sum(task => task.duration)
+  claim links_go_back(@predecessors)
+  claim every task, later in @successors { later.size == links_to(@predecessors, task) }
 
 // Keeps the jobs in their listed order, apart from moving predecessors ahead where that's needed.
 pub fn Problem.new(jobs: [Job], goal: Goal) -> Problem {
+  claim if succeeds {
+    every job in jobs { job.duration >= 0 and job.weight >= 0 }
+  }
+
   check_numbers(jobs, goal)
   predecessors = find_predecessors(jobs)
   order = graph.Graph.of_lists(predecessors).reverse_toposort() catch cycle {
@@ -35,6 +44,10 @@ pub fn Problem.new(jobs: [Job], goal: Goal) -> Problem {
 // Refuses the jobs unless every time and cost, in every order, fits in an Int. The methods rely on
 // this, and do their sums without further checks.
 fn check_numbers(jobs: [Job], goal: Goal) {
+  claim if succeeds {
+    every job in jobs { job.duration >= 0 and job.weight >= 0 }
+  }
+
   var end = 0
   for job in jobs {
     if job.duration < 0 { fail Refusal.negative_duration(job.name) }
@@ -66,6 +79,14 @@ fn find_predecessors(jobs: [Job]) -> List<List<Int>> {
 
 // Returns the positions of the jobs with these names, in ascending order and with no repeats.
 pub fn positions_of(names: [Text], positions: Map<Text, Int>) -> List<Int> {
+  claim succeeds == every name in names { positions.has(name) }
+  claim if fails { fails :unknown_predecessor(_) }
+  claim if succeeds {
+    (every name in names { result.has(positions[name]) }) and every at in result {
+      any name in names { positions[name] == at }
+    }
+  }
+
   var found = names.map(name => positions.get(name) else fail Refusal.unknown_predecessor(name))
   found.sort()
   found.dedup()
@@ -74,9 +95,16 @@ pub fn positions_of(names: [Text], positions: Map<Text, Int>) -> List<Int> {
 
 // Makes a problem of the tasks in `order`, which has to list each one after all its predecessors.
 fn renumbered(goal: Goal, tasks: [Task], predecessors: [List<Int>], order: [Int]) -> Problem {
+  proved require every task in tasks { task.duration >= 0 }
+
   var new_index = List<Int?>.filled(tasks.size, none)
   var new_predecessors = List<List<Int>>()
   for at, task in order {
+    invariant new_predecessors.size == at and links_go_back(new_predecessors)
+    invariant every index in new_index {
+      if index is some(known) { 0 <= known < at }
+    }
+
     earlier = predecessors[task].map(each => new_index[each] else panic("predecessors come first"))
     new_predecessors.push(earlier)
     new_index[task] = at
@@ -91,9 +119,27 @@ pub fn Problem.of_tasks(
   take tasks: List<Task>,
   take predecessors: List<List<Int>>,
 ) -> Problem {
+  proved require predecessors.size == tasks.size and links_go_back(predecessors)
+  proved require every task in tasks { task.duration >= 0 }
+  claim result.goal == goal
+    and result.tasks == old tasks
+    and result.predecessors == old predecessors
+
   var successors = List.filled(tasks.size, List<Int>())
   for task, earlier in predecessors {
-    for each in earlier { successors[each].push(task) }
+    invariant successors.size == tasks.size
+    invariant every other, later in successors {
+      later.size == links_to(predecessors[..task], other)
+    }
+
+    for at, each in earlier {
+      invariant successors.size == tasks.size
+      invariant every other, later in successors {
+        later.size == links_to(predecessors[..task], other) + earlier[..at].count_of(other)
+      }
+
+      successors[each].push(task)
+    }
   }
 
   Problem { goal, end: tasks.sum(task => task.duration), tasks, predecessors, successors }
@@ -162,4 +208,14 @@ pub fn Problem.cost(self, order: [Int]) -> Int {
   }
 
   cost
+}
+
+pub spec fn links_go_back(predecessors: [List<Int>]) -> Bool {
+  every task, earlier in predecessors {
+    every each in earlier { 0 <= each < task }
+  }
+}
+
+pub spec fn links_to(predecessors: [List<Int>], task: Int) -> Int {
+  predecessors.sum(earlier => earlier.count_of(task))
 }

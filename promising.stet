@@ -1,8 +1,8 @@
 // Finds room for a new job among jobs that are on time and have to stay so.
 import ./input { Goal, Job, Refusal }
 import ./methods/backward
-import ./plan { Slot }
-import ./problem { Problem, Task, positions_of }
+import ./plan { Slot, has_no_negatives }
+import ./problem { Problem, Task, links_go_back, positions_of }
 
 const no_deadline = Int.max_value()
 const before_start = -1
@@ -11,6 +11,8 @@ const before_start = -1
 // that can wait for it. With a deadline that it can't meet, those are just the ones that get
 // placed.
 pub fn earliest_finish(slots: [Slot], goal: Goal, duration: Int, after: [Text]) -> Int {
+  proved require has_no_negatives(slots)
+
   if duration < 0 { fail Refusal.negative_duration("the new job") }
   check_fits(slots, goal, duration)
   problem = with_new_job(slots, duration, after)
@@ -21,6 +23,8 @@ pub fn earliest_finish(slots: [Slot], goal: Goal, duration: Int, after: [Text]) 
 // Returns an order of positions in slots, where slots.size stands for the new job. That goes as
 // late as its due time allows, so that it disturbs the others least.
 pub fn order_with(slots: [Slot], job: Job, goal: Goal) -> List<Int> {
+  proved require has_no_negatives(slots)
+
   if job.duration < 0 { fail Refusal.negative_duration(job.name) }
   if job.weight < 0 { fail Refusal.negative_weight(job.name) }
   check_fits(slots, goal, job.duration)
@@ -39,8 +43,14 @@ pub fn order_with(slots: [Slot], job: Job, goal: Goal) -> List<Int> {
 // Returns a task for each slot, and then one for the new job. Finding room only reads their
 // durations and their links.
 fn with_new_job(slots: [Slot], duration: Int, after: [Text]) -> Problem {
+  proved require duration >= 0 and has_no_negatives(slots)
+  claim if succeeds { result.tasks.size == slots.size + 1 }
+
   var positions = Map<Text, Int>(), predecessors = List<List<Int>>()
   for at, slot in slots {
+    invariant predecessors.size == at and links_go_back(predecessors)
+    invariant every name, known in positions { 0 <= known < at and slots[known].job.name == name }
+
     predecessors.push(positions_of(slot.job.after, positions))
     positions[slot.job.name] = at
   }

@@ -1,0 +1,111 @@
+// The terms in which claims describe an order of a problem's tasks. None of this runs.
+import ./problem { Problem }
+
+pub spec fn duration_of(problem: Problem, task: Int) -> Int {
+  claim result >= 0
+
+  if 0 <= task < problem.tasks.size { problem.tasks[task].duration } else { 0 }
+}
+
+pub spec fn time_for(problem: Problem, tasks: [Int]) -> Int {
+  claim result >= 0
+
+  tasks.sum(task => duration_of(problem, task))
+}
+
+pub spec fn waits_for(problem: Problem, later: Int, earlier: Int) -> Bool {
+  0 <= later < problem.predecessors.size and problem.predecessors[later].has(earlier)
+}
+
+// Whether these are different numbers in 0..count.
+pub spec fn are_positions(order: [Int], count: Int) -> Bool {
+  (every task in order { 0 <= task < count }) and every i in 0..order.size {
+    every j in 0..i { order[j] != order[i] }
+  }
+}
+
+// Whether an order can end with these tasks: each is followed by all that wait for it.
+pub spec fn is_tail(problem: Problem, tail: [Int]) -> Bool {
+  are_positions(tail, problem.tasks.size) and every at, task in tail {
+    every later in 0..problem.tasks.size {
+      if waits_for(problem, later, task) { tail[at + 1..].has(later) }
+    }
+  }
+}
+
+// Whether each of these tasks meets its deadline, when they come last.
+pub spec fn ends_on_time(problem: Problem, deadlines: [Int], tail: [Int]) -> Bool {
+  every at, task in tail {
+    meets(deadlines, task, problem.end - time_for(problem, tail[at + 1..]))
+  }
+}
+
+// Whether a task can go just before a tail, as far as precedence goes.
+pub spec fn is_ready(problem: Problem, task: Int, tail: [Int]) -> Bool {
+  not tail.has(task) and every later in 0..problem.tasks.size {
+    if waits_for(problem, later, task) { tail.has(later) }
+  }
+}
+
+// Whether each task that could go just before a tail would be late there.
+pub spec fn cannot_grow(problem: Problem, deadlines: [Int], tail: [Int]) -> Bool {
+  every task in 0..problem.tasks.size {
+    if is_ready(problem, task, tail) {
+      not meets(deadlines, task, problem.end - time_for(problem, tail))
+    }
+  }
+}
+
+pub spec fn meets(deadlines: [Int], task: Int, finish: Int) -> Bool {
+  0 <= task < deadlines.size and finish <= deadlines[task]
+}
+
+// Some of a list's tasks take no longer than all of them.
+pub proof fn fewer_take_less(problem: Problem, few: [Int], many: [Int]) {
+  require are_positions(few, problem.tasks.size), every task in few { many.has(task) }
+  decreases few.size
+  claim time_for(problem, few) <= time_for(problem, many)
+
+  if few.last() is some(last) and many.find_where(task => task == last) is some(at) {
+    rest = few[..few.size - 1]
+    others = many[..at] + many[at + 1..]
+    prove every task in rest { task != last and many.has(task) }
+    prove every task in rest { others.has(task) }
+    fewer_take_less(problem, rest, others)
+    prove time_for(problem, many) == time_for(problem, others) + duration_of(problem, last)
+  }
+}
+
+pub proof fn first_tasks_take(problem: Problem, count: Int) {
+  require 0 <= count <= problem.tasks.size
+  decreases count
+  claim time_for(problem, range_list(0, count)) == problem.tasks[..count].sum(task => task.duration)
+
+  if count > 0 { first_tasks_take(problem, count - 1) }
+}
+
+pub proof fn none_outlast_the_end(problem: Problem, tasks: [Int]) {
+  require are_positions(tasks, problem.tasks.size)
+  claim time_for(problem, tasks) <= problem.end
+
+  all = range_list(0, problem.tasks.size)
+  prove every task in tasks { all[task] == task and all.has(task) }
+  fewer_take_less(problem, tasks, all)
+  first_tasks_take(problem, problem.tasks.size)
+}
+
+pub proof fn tail_grows(problem: Problem, deadlines: [Int], task: Int, tail: [Int]) {
+  require is_tail(problem, tail), 0 <= task < problem.tasks.size, is_ready(problem, task, tail)
+  claim is_tail(problem, [task] + tail)
+  claim time_for(problem, [task] + tail) == problem.tasks[task].duration + time_for(problem, tail)
+  claim time_for(problem, [task] + tail) <= problem.end
+  claim if ends_on_time(problem, deadlines, tail)
+      and meets(deadlines, task, problem.end - time_for(problem, tail)) {
+    ends_on_time(problem, deadlines, [task] + tail)
+  }
+
+  longer = [task] + tail
+  prove every at in 0..longer.size { longer[at + 1..] == tail[at..] }
+  prove is_tail(problem, longer)
+  none_outlast_the_end(problem, longer)
+}
