@@ -56,6 +56,13 @@ pub spec fn cannot_grow(problem: Problem, deadlines: [Int], tail: [Int]) -> Bool
   }
 }
 
+// Whether an order of all the tasks keeps their precedence and their deadlines.
+pub spec fn is_feasible(problem: Problem, deadlines: [Int], order: [Int]) -> Bool {
+  order.size == problem.tasks.size
+    and is_tail(problem, order)
+    and ends_on_time(problem, deadlines, order)
+}
+
 pub spec fn meets(deadlines: [Int], task: Int, finish: Int) -> Bool {
   0 <= task < deadlines.size and finish <= deadlines[task]
 }
@@ -108,4 +115,120 @@ pub proof fn tail_grows(problem: Problem, deadlines: [Int], task: Int, tail: [In
   prove every at in 0..longer.size { longer[at + 1..] == tail[at..] }
   prove is_tail(problem, longer)
   none_outlast_the_end(problem, longer)
+}
+
+pub proof fn full_has_all(order: [Int], count: Int) {
+  require count >= 0, are_positions(order, count)
+  claim order.size <= count
+  claim (order.size == count) == every task in 0..count { order.has(task) }
+
+  pigeonhole_in_range(order, task => task, 0, count)
+  if every task in 0..count { order.has(task) } {
+    pigeonhole(range_list(0, count), task => task, order)
+  }
+}
+
+// If a tail leaves tasks out, then in any order the last of those finishes no sooner than the tail
+// starts. So a tail that can't grow shows that no order is feasible.
+pub proof fn stuck_is_infeasible(problem: Problem, deadlines: [Int], tail: [Int], order: [Int]) {
+  require is_tail(problem, tail),
+    cannot_grow(problem, deadlines, tail),
+    tail.size < problem.tasks.size
+  claim not is_feasible(problem, deadlines, order)
+
+  if is_feasible(problem, deadlines, order) {
+    ends_within(problem, deadlines, tail, order, 0)
+    pigeonhole(order, task => task, tail)
+  }
+}
+
+proof fn ends_within(problem: Problem, deadlines: [Int], tail: [Int], order: [Int], from: Int) {
+  require cannot_grow(problem, deadlines, tail),
+    is_feasible(problem, deadlines, order),
+    0 <= from <= order.size
+  decreases order.size - from
+  claim every task in order[from..] { tail.has(task) }
+
+  if from < order.size {
+    ends_within(problem, deadlines, tail, order, from + 1)
+    fewer_take_less(problem, order[from + 1..], tail)
+    prove meets(deadlines, order[from], problem.end - time_for(problem, tail))
+    prove not is_ready(problem, order[from], tail)
+    prove tail.has(order[from])
+  }
+}
+
+// Puts the tasks below `count` that a tail lacks in front of it, in the problem's own order.
+pub spec fn completed(tail: [Int], count: Int) -> [Int] {
+  decreases count
+
+  if count <= 0 { return tail }
+  completed(if tail.has(count - 1) { tail } else { [count - 1] + tail }, count - 1)
+}
+
+// A task that's put in front finishes by the tail's start, and no later than it does in the
+// problem's own order.
+pub proof fn completed_is_feasible(problem: Problem, deadlines: [Int], tail: [Int], count: Int) {
+  require is_tail(problem, tail),
+    ends_on_time(problem, deadlines, tail),
+    0 <= count <= problem.tasks.size
+  require every task in count..problem.tasks.size { tail.has(task) }
+  require every task in 0..count {
+    meets(deadlines, task, problem.end - time_for(problem, tail))
+      or meets(deadlines, task, time_for(problem, range_list(0, task + 1)))
+  }
+
+  decreases count
+  claim is_feasible(problem, deadlines, completed(tail, count))
+
+  next = count - 1
+  if count == 0 {
+    full_has_all(tail, problem.tasks.size)
+  } else if tail.has(next) {
+    completed_is_feasible(problem, deadlines, tail, next)
+  } else {
+    rest = range_list(count, problem.tasks.size)
+    fewer_take_less(problem, rest, tail)
+    first_tasks_take(problem, problem.tasks.size)
+    prove range_list(0, problem.tasks.size) == range_list(0, count) + rest
+    prove problem.end == time_for(problem, range_list(0, count)) + time_for(problem, rest)
+    prove meets(deadlines, next, problem.end - time_for(problem, tail))
+    tail_grows(problem, deadlines, next, tail)
+    completed_is_feasible(problem, deadlines, [next] + tail, next)
+  }
+}
+
+// Reads a whole order from its start.
+pub spec fn runs_on_time(problem: Problem, deadlines: [Int], order: [Int]) -> Bool {
+  every at, task in order {
+    meets(deadlines, task, time_for(problem, order[..at + 1]))
+      and every earlier in 0..problem.tasks.size {
+        if waits_for(problem, task, earlier) { order[..at].has(earlier) }
+      }
+  }
+}
+
+pub proof fn feasible_from_start(problem: Problem, deadlines: [Int], order: [Int]) {
+  require order.size == problem.tasks.size, are_positions(order, order.size)
+  claim is_feasible(problem, deadlines, order) == runs_on_time(problem, deadlines, order)
+  claim time_for(problem, order) == problem.end
+
+  full_has_all(order, order.size)
+  none_outlast_the_end(problem, order)
+  first_tasks_take(problem, order.size)
+  fewer_take_less(problem, range_list(0, order.size), order)
+  prove every at in 0..order.size {
+    time_for(problem, order[..at + 1]) == problem.end - time_for(problem, order[at + 1..])
+  }
+
+  prove every i in 0..order.size {
+    every j in 0..order.size { order[..j].has(order[i]) == (i < j) }
+  }
+
+  prove every i in 0..order.size {
+    every j in 0..order.size { order[i + 1..].has(order[j]) == (i < j) }
+  }
+
+  prove if is_feasible(problem, deadlines, order) { runs_on_time(problem, deadlines, order) }
+  prove if runs_on_time(problem, deadlines, order) { is_tail(problem, order) }
 }

@@ -3,6 +3,7 @@
 import ./input { Goal, Job, Refusal }
 import ./method { Method }
 import ./promising
+import ./safety { can_finish_by, is_valid_request }
 
 // A job and when it runs. Its lateness is its finish minus its due time, so it's negative if the
 // job is early.
@@ -32,6 +33,15 @@ pub fn Plan.order(self) -> List<Text> { @slots.map(slot => slot.job.name) }
 // the jobs named in `after`. No order finishes it sooner without making an on-time job late. A
 // promise reserves nothing, so add the job before you ask for the next.
 pub fn Plan.promise(self, duration: Int, after: [Text] = []) -> Int fails Refusal {
+  claim succeeds == is_valid_request(@slots, @goal, duration, after)
+
+  // That time is safe, and so is every later one, and no earlier one.
+  claim if succeeds {
+    every due: Int {
+      can_finish_by(@slots, duration, after, due) == (due >= result)
+    }
+  }
+
   promising.earliest_finish(@slots, @goal, duration, after)
 }
 
@@ -159,6 +169,14 @@ pub spec fn has_exactly(slots: [Slot], jobs: [Job]) -> Bool {
   slots.size == jobs.size and every job in jobs {
     any slot in slots { slot.job == job }
   }
+}
+
+pub spec fn is_schedule(slots: [Slot]) -> Bool {
+  has_true_times(slots)
+    and never_overlap(slots)
+    and has_no_negatives(slots)
+    and has_unique_names(slots)
+    and waits_for_predecessors(slots)
 }
 
 spec fn is_on_time(slots: [Slot], job: Job) -> Bool {

@@ -1,8 +1,15 @@
 // Finds room for a new job among jobs that are on time and have to stay so.
+part proofs/promising
+
 import ./input { Goal, Job, Refusal }
 import ./methods/backward
-import ./plan { Slot, has_no_negatives }
+import ./orders
+import ./plan { Slot, is_schedule }
 import ./problem { Problem, Task, links_go_back, positions_of }
+import ./safety {
+  Order, are_known, can_finish_by, end_of, fits, is_in_time, is_safe, is_valid_request, length_of,
+  must_follow, work_in, worst_cost,
+}
 
 const no_deadline = Int.max_value()
 const before_start = -1
@@ -11,19 +18,33 @@ const before_start = -1
 // that can wait for it. With a deadline that it can't meet, those are just the ones that get
 // placed.
 pub fn earliest_finish(slots: [Slot], goal: Goal, duration: Int, after: [Text]) -> Int {
-  proved require has_no_negatives(slots)
+  proved require is_schedule(slots)
+  claim succeeds == is_valid_request(slots, goal, duration, after)
+  claim never fails :too_soon(_)
+  claim if succeeds {
+    every due: Int {
+      can_finish_by(slots, duration, after, due) == (due >= result)
+    }
+  }
 
   if duration < 0 { fail Refusal.negative_duration("the new job") }
   check_fits(slots, goal, duration)
   problem = with_new_job(slots, duration, after)
-  tail = backward.fill_from_end(problem, deadlines_with(slots, before_start))
+  deadlines = deadlines_with(slots, before_start)
+  tail = backward.fill_from_end(problem, deadlines)
+  spec start = problem.end - orders.time_for(problem, tail)
+  prove every due: Int { can_finish_by(slots, duration, after, due) == (due >= start) } by {
+    safe_from_tail_start(slots, duration, after, problem, deadlines, tail, due)
+  }
+
+  prove tail.sum(task => problem.tasks[task].duration) == orders.time_for(problem, tail)
   problem.end - tail.sum(task => problem.tasks[task].duration)
 }
 
 // Returns an order of positions in slots, where slots.size stands for the new job. That goes as
 // late as its due time allows, so that it disturbs the others least.
 pub fn order_with(slots: [Slot], job: Job, goal: Goal) -> List<Int> {
-  proved require has_no_negatives(slots)
+  proved require is_schedule(slots)
 
   if job.duration < 0 { fail Refusal.negative_duration(job.name) }
   if job.weight < 0 { fail Refusal.negative_weight(job.name) }
@@ -43,13 +64,20 @@ pub fn order_with(slots: [Slot], job: Job, goal: Goal) -> List<Int> {
 // Returns a task for each slot, and then one for the new job. Finding room only reads their
 // durations and their links.
 fn with_new_job(slots: [Slot], duration: Int, after: [Text]) -> Problem {
-  proved require duration >= 0 and has_no_negatives(slots)
-  claim if succeeds { result.tasks.size == slots.size + 1 }
+  proved require duration >= 0 and is_schedule(slots)
+  claim succeeds == are_known(slots, after)
+  claim if succeeds {
+    describes(result, slots, duration, after)
+  } else {
+    fails :unknown_predecessor(_)
+  }
 
   var positions = Map<Text, Int>(), predecessors = List<List<Int>>()
   for at, slot in slots {
     invariant predecessors.size == at and links_go_back(predecessors)
     invariant every name, known in positions { 0 <= known < at and slots[known].job.name == name }
+    invariant every known in 0..at { positions.get(slots[known].job.name) == known }
+    invariant has_links_of(predecessors, slots, after)
 
     predecessors.push(positions_of(slot.job.after, positions))
     positions[slot.job.name] = at
@@ -68,6 +96,9 @@ fn with_new_job(slots: [Slot], duration: Int, after: [Text]) -> Problem {
 }
 
 fn deadlines_with(slots: [Slot], due: Int) -> List<Int> {
+  proved require is_schedule(slots)
+  claim are_deadlines(result, slots, due)
+
   slots.map(slot => if slot.is_late() { no_deadline } else { slot.job.due }) + [due]
 }
 
@@ -75,14 +106,23 @@ fn deadlines_with(slots: [Slot], due: Int) -> List<Int> {
 // last. Jobs that are on time stay so and cost nothing, so the new job's weight and due time don't
 // matter. That lets a promise, which knows neither, make the same check as adding does.
 fn check_fits(slots: [Slot], goal: Goal, duration: Int) {
+  proved require is_schedule(slots) and duration >= 0
+  claim succeeds == fits(slots, goal, end_of(slots) + duration)
+  claim if fails { fails :too_large }
+
   end = (slots.last()?.finish else 0).checked_add(duration) else fail Refusal.too_large
-  var worst_cost = 0
-  for slot in slots {
+  var total = 0
+  for at, slot in slots {
+    invariant fits(slots[..at], goal, end) and total >= 0
+    invariant if goal is :weighted_delay { total == slots[..at].sum(each => worst_cost(each, end)) }
+
+    prove slot.finish <= end
+    proof worst_costs_add_up(slots, end, at)
     if not slot.is_late() { continue }
     worst_lateness = end.checked_sub(slot.job.due) else fail Refusal.too_large
     if goal is :weighted_delay {
       cost = slot.job.weight.checked_mul(worst_lateness) else fail Refusal.too_large
-      worst_cost = worst_cost.checked_add(cost) else fail Refusal.too_large
+      total = total.checked_add(cost) else fail Refusal.too_large
     }
   }
 }
