@@ -3,7 +3,7 @@
 import ./input { Goal, Job, Refusal }
 import ./method { Method }
 import ./promising
-import ./safety { can_finish_by, is_valid_request }
+import ./safety { can_finish_by, is_valid_job, is_valid_request }
 
 // A job and when it runs. Its lateness is its finish minus its due time, so it's negative if the
 // job is early.
@@ -49,6 +49,22 @@ pub fn Plan.promise(self, duration: Int, after: [Text] = []) -> Int fails Refusa
 // those that were already late may get later. It fails with :too_soon if the job is due before the
 // time that `promise` gives.
 pub fn Plan.add(edit self, job: Job) fails Refusal {
+  spec is_valid = is_valid_job(old @slots, old @goal, job)
+
+  claim succeeds == (is_valid and can_finish_by(old @slots, job.duration, job.after, job.due))
+  claim if fails and is_valid {
+    fails :too_soon(earliest) and earliest == (old self).promise(job.duration, job.after)
+  }
+
+  // A promise is always kept, whatever the job weighs, if it has a name of its own.
+  claim if (old self).promise(job.duration, job.after) returns promised {
+    if job.due >= promised
+        and job.weight >= 0
+        and (every slot in old @slots { slot.job.name != job.name }) {
+      succeeds
+    }
+  }
+
   claim if succeeds {
     is_on_time(@slots, job) and @slots.size == old @slots.size + 1
   }

@@ -7,8 +7,8 @@ import ./orders
 import ./plan { Slot, is_schedule }
 import ./problem { Problem, Task, links_go_back, positions_of }
 import ./safety {
-  Order, are_known, can_finish_by, end_of, fits, is_in_time, is_safe, is_valid_request, length_of,
-  must_follow, work_in, worst_cost,
+  Order, are_known, can_finish_by, end_of, fits, is_in_time, is_safe, is_valid_job,
+  is_valid_request, length_of, must_follow, work_in, worst_cost,
 }
 
 const no_deadline = Int.max_value()
@@ -20,7 +20,7 @@ const before_start = -1
 pub fn earliest_finish(slots: [Slot], goal: Goal, duration: Int, after: [Text]) -> Int {
   proved require is_schedule(slots)
   claim succeeds == is_valid_request(slots, goal, duration, after)
-  claim never fails :too_soon(_)
+  claim never panics
   claim if succeeds {
     every due: Int {
       can_finish_by(slots, duration, after, due) == (due >= result)
@@ -45,6 +45,13 @@ pub fn earliest_finish(slots: [Slot], goal: Goal, duration: Int, after: [Text]) 
 // late as its due time allows, so that it disturbs the others least.
 pub fn order_with(slots: [Slot], job: Job, goal: Goal) -> List<Int> {
   proved require is_schedule(slots)
+  claim never panics
+  claim succeeds
+    == (is_valid_job(slots, goal, job) and can_finish_by(slots, job.duration, job.after, job.due))
+  claim if succeeds { is_safe(slots, job.duration, job.after, job.due, result) }
+  claim if fails and is_valid_job(slots, goal, job) {
+    fails :too_soon(earliest) and earliest == earliest_finish(slots, goal, job.duration, job.after)
+  }
 
   if job.duration < 0 { fail Refusal.negative_duration(job.name) }
   if job.weight < 0 { fail Refusal.negative_weight(job.name) }
@@ -53,7 +60,9 @@ pub fn order_with(slots: [Slot], job: Job, goal: Goal) -> List<Int> {
   if job.after.has(job.name) { fail Refusal.cycle([job.name]) }
 
   problem = with_new_job(slots, job.duration, job.after)
-  order = backward.fill_from_end(problem, deadlines_with(slots, job.due))
+  deadlines = deadlines_with(slots, job.due)
+  order = backward.fill_from_end(problem, deadlines)
+  proof safe_if_full(slots, job.duration, job.after, job.due, problem, deadlines, order)
   if order.size < problem.tasks.size {
     fail Refusal.too_soon(earliest_finish(slots, goal, job.duration, job.after))
   }
@@ -65,6 +74,8 @@ pub fn order_with(slots: [Slot], job: Job, goal: Goal) -> List<Int> {
 // durations and their links.
 fn with_new_job(slots: [Slot], duration: Int, after: [Text]) -> Problem {
   proved require duration >= 0 and is_schedule(slots)
+  proved require end_of(slots) + duration <= Int.max_value()
+  claim never panics
   claim succeeds == are_known(slots, after)
   claim if succeeds {
     describes(result, slots, duration, after)
@@ -91,6 +102,10 @@ fn with_new_job(slots: [Slot], duration: Int, after: [Text]) -> Problem {
     due: 0,
     weight: 0,
   })
+
+  prove tasks.sum(task => task.duration) == end_of(slots) + duration by {
+    durations_add_up(slots, tasks, slots.size)
+  }
 
   Problem.of_tasks(:late_jobs, tasks, predecessors)
 }

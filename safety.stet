@@ -1,6 +1,6 @@
 // What it means for a promise to be safe. The claims of `promise` and `add` are written in these
 // terms, which share no code with them. None of this runs.
-import ./input { Goal }
+import ./input { Goal, Job }
 import ./orders { are_positions }
 import ./plan { Slot }
 
@@ -51,6 +51,12 @@ pub spec fn length_of(slots: [Slot], duration: Int, job: Int) -> Int {
 // the cost have to fit in an Int even if each late job comes last.
 pub spec fn is_valid_request(slots: [Slot], goal: Goal, duration: Int, after: [Text]) -> Bool {
   duration >= 0 and are_known(slots, after) and fits(slots, goal, end_of(slots) + duration)
+}
+
+pub spec fn is_valid_job(slots: [Slot], goal: Goal, job: Job) -> Bool {
+  is_valid_request(slots, goal, job.duration, job.after)
+    and job.weight >= 0
+    and every slot in slots { slot.job.name != job.name }
 }
 
 pub spec fn are_known(slots: [Slot], names: [Text]) -> Bool {

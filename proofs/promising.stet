@@ -124,9 +124,44 @@ proof fn safe_from_tail_start(
     orders.full_has_all(tail, slots.size + 1)
     prove not tail.has(slots.size)
     prove orders.cannot_grow(problem, asked, tail)
+    safe_if_full(slots, duration, after, due, problem, asked, tail)
+  }
+}
+
+// Building from the end gives a safe order if there is one.
+proof fn safe_if_full(
+  slots: [Slot],
+  duration: Int,
+  after: [Text],
+  due: Int,
+  problem: Problem,
+  deadlines: [Int],
+  tail: [Int],
+) {
+  require describes(problem, slots, duration, after), are_deadlines(deadlines, slots, due)
+  require orders.is_tail(problem, tail),
+    orders.ends_on_time(problem, deadlines, tail),
+    orders.cannot_grow(problem, deadlines, tail)
+  claim can_finish_by(slots, duration, after, due) == (tail.size > slots.size)
+  claim if tail.size > slots.size { is_safe(slots, duration, after, due, tail) }
+
+  orders.full_has_all(tail, slots.size + 1)
+  if tail.size > slots.size {
+    order = Order { positions: tail }
+    safe_is_feasible(slots, duration, after, due, problem, deadlines, order.positions)
+  } else {
     prove every order: Order { not is_safe(slots, duration, after, due, order.positions) } by {
-      orders.stuck_is_infeasible(problem, asked, tail, order.positions)
-      safe_is_feasible(slots, duration, after, due, problem, asked, order.positions)
+      orders.stuck_is_infeasible(problem, deadlines, tail, order.positions)
+      safe_is_feasible(slots, duration, after, due, problem, deadlines, order.positions)
     }
   }
+}
+
+proof fn durations_add_up(slots: [Slot], tasks: [Task], count: Int) {
+  require is_schedule(slots), 0 <= count <= slots.size < tasks.size
+  require every job, slot in slots { tasks[job].duration == slot.job.duration }
+  decreases count
+  claim tasks[..count].sum(task => task.duration) == end_of(slots[..count])
+
+  if count > 0 { durations_add_up(slots, tasks, count - 1) }
 }
