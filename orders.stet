@@ -67,20 +67,37 @@ pub spec fn meets(deadlines: [Int], task: Int, finish: Int) -> Bool {
   0 <= task < deadlines.size and finish <= deadlines[task]
 }
 
-// Some of a list's tasks take no longer than all of them.
-pub proof fn fewer_take_less(problem: Problem, few: [Int], many: [Int]) {
-  require are_positions(few, problem.tasks.size), every task in few { many.has(task) }
+// Some of a list's items add up to no more than all of them.
+proof fn sum_of_fewer(few: [Int], many: [Int], amount: fn(Int) -> Int) {
+  require few.all_distinct(item => item), every item in few { many.has(item) }
+  require every item in many { amount(item) >= 0 }
   decreases few.size
-  claim time_for(problem, few) <= time_for(problem, many)
+  claim few.sum(amount) <= many.sum(amount)
 
-  if few.last() is some(last) and many.find_where(task => task == last) is some(at) {
+  if few.last() is some(last) and many.find_where(item => item == last) is some(at) {
     rest = few[..few.size - 1]
     others = many[..at] + many[at + 1..]
-    prove every task in rest { task != last and many.has(task) }
-    prove every task in rest { others.has(task) }
-    fewer_take_less(problem, rest, others)
-    prove time_for(problem, many) == time_for(problem, others) + duration_of(problem, last)
+    prove every item in rest { item != last and many.has(item) }
+    prove every item in rest { others.has(item) }
+    sum_of_fewer(rest, others, amount)
+    prove many.sum(amount) == others.sum(amount) + amount(last)
   }
+}
+
+pub proof fn sum_within_range(few: [Int], count: Int, amount: fn(Int) -> Int) {
+  require are_positions(few, count), every item in 0..count { amount(item) >= 0 }
+  claim few.sum(amount) <= range_list(0, count).sum(amount)
+
+  all = range_list(0, count)
+  prove every item in few { all[item] == item and all.has(item) }
+  sum_of_fewer(few, all, amount)
+}
+
+pub proof fn fewer_take_less(problem: Problem, few: [Int], many: [Int]) {
+  require are_positions(few, problem.tasks.size), every task in few { many.has(task) }
+  claim time_for(problem, few) <= time_for(problem, many)
+
+  sum_of_fewer(few, many, task => duration_of(problem, task))
 }
 
 pub proof fn first_tasks_take(problem: Problem, count: Int) {
@@ -95,9 +112,7 @@ pub proof fn none_outlast_the_end(problem: Problem, tasks: [Int]) {
   require are_positions(tasks, problem.tasks.size)
   claim time_for(problem, tasks) <= problem.end
 
-  all = range_list(0, problem.tasks.size)
-  prove every task in tasks { all[task] == task and all.has(task) }
-  fewer_take_less(problem, tasks, all)
+  sum_within_range(tasks, problem.tasks.size, task => duration_of(problem, task))
   first_tasks_take(problem, problem.tasks.size)
 }
 

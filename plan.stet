@@ -1,7 +1,10 @@
 // A finished schedule. The methods only propose an order, and this module works out its times and
 // checks it, so the claims on Plan don't depend on any of them.
+part proofs/plan
+
 import ./input { Goal, Job, Refusal }
 import ./method { Method }
+import ./orders
 import ./promising
 import ./safety { can_finish_by, is_valid_job, is_valid_request }
 
@@ -33,6 +36,7 @@ pub fn Plan.order(self) -> List<Text> { @slots.map(slot => slot.job.name) }
 // the jobs named in `after`. No order finishes it sooner without making an on-time job late. A
 // promise reserves nothing, so add the job before you ask for the next.
 pub fn Plan.promise(self, duration: Int, after: [Text] = []) -> Int fails Refusal {
+  claim never panics
   claim succeeds == is_valid_request(@slots, @goal, duration, after)
 
   // That time is safe, and so is every later one, and no earlier one.
@@ -51,6 +55,7 @@ pub fn Plan.promise(self, duration: Int, after: [Text] = []) -> Int fails Refusa
 pub fn Plan.add(edit self, job: Job) fails Refusal {
   spec is_valid = is_valid_job(old @slots, old @goal, job)
 
+  claim never panics
   claim succeeds == (is_valid and can_finish_by(old @slots, job.duration, job.after, job.due))
   claim if fails and is_valid {
     fails :too_soon(earliest) and earliest == (old self).promise(job.duration, job.after)
@@ -77,38 +82,20 @@ pub fn Plan.add(edit self, job: Job) fails Refusal {
     any kept in @slots { kept.job == slot.job }
   }
 
+  claim if succeeds {
+    @goal == old @goal and @method == :job_added and not @is_optimal()
+  }
+
   claim if fails { identical(self, old self) }
 
   order = promising.order_with(@slots, job, @goal)
-  longer = make_plan(@slots.map(slot => slot.job) + [job], order, @goal, :job_added)
-  check_kept_on_time(@slots, longer.slots, job)
-  self = longer
-}
-
-fn check_kept_on_time(before: [Slot], after: [Slot], added: Job) {
-  claim every slot in after {
-    if slot.job == added { slot.lateness <= 0 }
-  }
-
-  claim every earlier in before {
-    every slot in after {
-      if slot.job == earlier.job and earlier.lateness <= 0 { slot.lateness <= 0 }
-    }
-  }
-
-  var late = Set<Text>()
-  for at, slot in after {
-    invariant every i in 0..at {
-      if after[i].lateness > 0 { late.has(after[i].job.name) }
-    }
-
-    if slot.lateness > 0 { late.add(slot.job.name) }
-  }
-
-  if late.has(added.name) { panic("an added job is on time") }
-  if before.any(slot => slot.lateness <= 0 and late.has(slot.job.name)) {
-    panic("an on-time job stays on time")
-  }
+  jobs = @slots.map(slot => slot.job) + [job]
+  proof safe_order_fits(@slots, job, @goal, jobs, order)
+  slots = lay_out(jobs, order)
+  proof safe_order_keeps_jobs(@slots, job, jobs, order, slots)
+  proof safe_order_keeps_precedence(@slots, job, @goal, jobs, order, slots)
+  proof safe_cost_fits(@slots, job, @goal, jobs, order, slots)
+  self = Plan { cost: cost_of(slots, @goal), slots, goal: @goal, method: :job_added }
 }
 
 // Makes the plan that runs the jobs in this order, which lists their positions. It panics if the
@@ -124,15 +111,18 @@ pub fn make_plan(jobs: [Job], order: [Int], goal: Goal, method: Method) -> Plan 
 }
 
 fn lay_out(jobs: [Job], order: [Int]) -> List<Slot> {
-  claim result.size == order.size and has_true_times(result) and never_overlap(result)
-  claim every i in 0..order.size {
-    0 <= order[i] < jobs.size and result[i].job == jobs[order[i]]
-  }
+  proved require every job in jobs { job.duration >= 0 }
+  claim is_layout(result, jobs, order) and never_overlap(result)
 
   var slots = List<Slot>(), now = 0
-  for at in order {
+  for done, at in order {
+    invariant is_layout(slots, jobs, order[..done]) and now == time_for(jobs, order[..done])
+    invariant now == safety.end_of(slots)
+      and now >= 0
+      and every slot in slots { slot.finish <= now }
+
     job = jobs[at]
-    if job.duration < 0 { panic("negative durations were refused") }
+    prove now + job.duration == time_for(jobs, order[..done + 1])
     finish = now + job.duration
     slots.push(Slot { job, start: now, finish, lateness: finish - job.due })
     now = finish
@@ -193,6 +183,12 @@ pub spec fn is_schedule(slots: [Slot]) -> Bool {
     and has_no_negatives(slots)
     and has_unique_names(slots)
     and waits_for_predecessors(slots)
+}
+
+spec fn is_layout(slots: [Slot], jobs: [Job], order: [Int]) -> Bool {
+  slots.size == order.size
+    and has_true_times(slots)
+    and every at, slot in slots { 0 <= order[at] < jobs.size and slot.job == jobs[order[at]] }
 }
 
 spec fn is_on_time(slots: [Slot], job: Job) -> Bool {
