@@ -12,6 +12,16 @@ import ./problem { Problem }
 import ./search
 
 pub fn find_order(problem: Problem, edit budget: Budget) -> Solution {
+  claim (result.method is :earliest_due_first)
+    == (problem.goal is :worst_lateness or problem.cost(due_order.earliest_due_first(problem)) == 0)
+  claim if result.method is :earliest_due_first {
+    result.order == due_order.earliest_due_first(problem)
+  } else {
+    any find_core_order(core, _) returned found {
+      found.method == result.method and core.goal == problem.goal
+    }
+  }
+
   by_due = due_order.earliest_due_first(problem)
   if problem.goal is :worst_lateness or problem.cost(by_due) == 0 {
     return Solution { order: by_due, method: :earliest_due_first }
@@ -26,6 +36,38 @@ pub fn find_order(problem: Problem, edit budget: Budget) -> Solution {
 }
 
 fn find_core_order(problem: Problem, edit budget: Budget) -> Solution {
+  proved require problem.goal is not :worst_lateness
+
+  // An order only gets a method's name if it's that method's answer, on a shape where it's exact.
+  claim match result.method {
+    :only_order => result.order == range_list(0, problem.tasks.size)
+      and every task in 1..problem.tasks.size { problem.is_linked(task - 1, task) }
+    :moore_hodgson => problem.goal is :late_jobs
+      and result.order == moore_hodgson.fewest_late(problem)
+      and problem.allows(result.order)
+    :smith_ratio => problem.goal is :weighted_delay
+      and result.order == ratio.densest_first(problem)
+      and ratio.is_never_early(problem, result.order)
+      and problem.allows(result.order)
+    :agreeable_order => problem.goal is :weighted_delay
+      and ratio.agreeable_order(problem) == result.order
+      and problem.allows(result.order)
+    :series_parallel => problem.goal is :weighted_delay
+      and series_parallel.least_weighted_finish(problem) == result.order
+      and ratio.is_never_early(problem, result.order)
+      and problem.allows(result.order)
+    :assignment => is_unlinked_delay(problem)
+      and (every task in problem.tasks { task.duration == problem.tasks[0].duration })
+      and any assignment.cheapest_order(_, _) returned some(order) { order == result.order }
+    :decomposition => is_unlinked_delay(problem)
+      and (every task in problem.tasks { task.weight == problem.tasks[0].weight })
+      and any decomposition.cheapest_order(_, _) returned some(order) { order == result.order }
+    :finished_search | :unfinished_search => any search.find_order(_, _) returned found {
+      found == result
+    }
+    :earliest_due_first | :job_added => false
+  }
+
   exact = if problem.goal is :late_jobs { late_jobs_rule(problem) } else { delay_rule(problem) }
   if (exact else only_order(problem)) is some(solution) { return solution }
 
@@ -80,4 +122,8 @@ fn slow_exact_method(problem: Problem, edit share: Budget) -> Solution? {
   } else {
     none
   }
+}
+
+spec fn is_unlinked_delay(problem: Problem) -> Bool {
+  problem.goal is :weighted_delay and every earlier in problem.predecessors { earlier.size == 0 }
 }

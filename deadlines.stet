@@ -26,6 +26,11 @@ pub const default_budget = 100_000_000
 // as long as a sort don't count against it.
 pub fn solve(jobs: [Job], goal: Goal, budget: Steps = default_budget) -> Plan fails Refusal {
   claim if succeeds { plan.has_exactly(result.slots, jobs) and result.goal == goal }
+  claim if succeeds {
+    any choice.find_order(asked, _) returned found {
+      asked.goal == goal and found.method == result.method
+    }
+  }
 
   whole = Problem(jobs, goal)
   var steps = Budget(budget)

@@ -27,7 +27,11 @@ pub type Plan {
   claim is_cost_of(@cost, @slots, @goal)
 
 // Whether it's known that no order costs less.
-pub fn Plan.is_optimal(self) -> Bool { @method.is_optimal }
+pub fn Plan.is_optimal(self) -> Bool {
+  claim result == (@method is not :unfinished_search | :job_added)
+
+  @method.is_optimal
+}
 
 // Returns the jobs' names, in the order to do them.
 pub fn Plan.order(self) -> List<Text> { @slots.map(slot => slot.job.name) }

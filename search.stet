@@ -12,6 +12,11 @@ import ./problem { Problem }
 const warm_up_passes = 100
 
 pub fn find_order(problem: Problem, edit budget: Budget) -> Solution {
+  claim result.method is :finished_search | :unfinished_search
+  claim if result.method.is_optimal {
+    any branch_and_bound.find_order(_, _, _) returned found { found == result }
+  }
+
   // The better the order that the exhaustive search starts from, the more it can skip.
   count = problem.tasks.size
   warm_up = Int(min(i128(count) * count * warm_up_passes, budget.left / 3))
