@@ -55,19 +55,55 @@ pub fn least_cost(jobs: [Job], goal: Goal) -> Int {
     now = time_for(jobs, done)
     for at, next in jobs {
       if not can_follow(jobs, done, at) { continue }
-      lateness = now + next.duration - next.due
-      cost = match goal {
-        :late_jobs => if lateness > 0 { so_far + 1 } else { so_far }
-        :worst_lateness => max(so_far, lateness)
-        :weighted_delay => if lateness > 0 { so_far + next.weight * lateness } else { so_far }
-      }
-
+      cost = cost_with(so_far, next, now, goal)
       larger = done | (1 << at)
       best[larger] = min(best[larger] else cost, cost)
     }
   }
 
   best[best.size - 1] else panic("the jobs have no cycle")
+}
+
+// The same for long lists, whose jobs are in a few lanes that each keep their order. A job may also
+// wait for jobs in other lanes. A state is a number with a digit for how far each lane has got.
+pub fn least_cost_in_lanes(lanes: [List<Job>], goal: Goal) -> Int {
+  var places = Map<Text, (Int, Int)>(), strides: List<Int> = [1]
+  for lane, jobs in lanes {
+    for at, each_job in jobs { places[each_job.name] = (lane, at) }
+    strides.push(strides[lane] * (jobs.size + 1))
+  }
+
+  needs = lanes.map(jobs => jobs.map(each_job => each_job.after.map(name => places[name])))
+  times = lanes.map(jobs => List.filled_by(jobs.size + 1, n => jobs[..n].sum(j => j.duration)))
+  var best = List<Int?>.filled(strides[lanes.size], none), done = List.filled(lanes.size, 0)
+  best[0] = if goal is :worst_lateness { Int.min_value() } else { 0 }
+  for state in 0..best.size {
+    so_far = best[state] else continue
+    var now = 0
+    for lane, jobs in lanes {
+      done[lane] = state / strides[lane] % (jobs.size + 1)
+      now += times[lane][done[lane]]
+    }
+
+    for lane, at in done {
+      next = lanes[lane].get(at) else continue
+      if needs[lane][at].any(((other, needed)) => done[other] <= needed) { continue }
+      cost = cost_with(so_far, next, now, goal)
+      larger = state + strides[lane]
+      best[larger] = min(best[larger] else cost, cost)
+    }
+  }
+
+  best[best.size - 1] else panic("the jobs have no cycle")
+}
+
+fn cost_with(so_far: Int, next: Job, start: Int, goal: Goal) -> Int {
+  lateness = start + next.duration - next.due
+  match goal {
+    :late_jobs => if lateness > 0 { so_far + 1 } else { so_far }
+    :worst_lateness => max(so_far, lateness)
+    :weighted_delay => if lateness > 0 { so_far + next.weight * lateness } else { so_far }
+  }
 }
 
 // The earliest that the last job finishes, in any order where the protected jobs are on time. For
