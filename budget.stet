@@ -3,7 +3,8 @@
 
 pub type Steps = Int where it >= 0
 
-pub type Budget { pub readonly left: Steps }
+// It can't be copied, so no step can be spent twice.
+pub unique type Budget { pub readonly left: Steps }
 
 pub fn Budget.new(steps: Steps) -> Budget { Budget { left: steps } }
 
@@ -23,4 +24,16 @@ pub fn Budget.lend<R>(edit self, most: Steps, work: fn(edit Budget) -> R) -> R {
   answer = work(edit share)
   @left += share.left
   answer
+}
+
+// This is only here for its claim. All that `work` can do with a share is to spend some of it, so
+// it shows that a share has the right size, and that the lender loses just what was spent.
+pub fn lending_is_exact(steps: Steps, most: Steps, wanted: Steps) -> Bool {
+  claim result
+  claim never panics
+
+  var budget = Budget(steps)
+  is_paid = budget.lend(most, (edit share) => share.spend(wanted))
+  is_paid == (wanted <= most and wanted <= steps)
+    and budget.left == steps - (if is_paid { wanted } else { 0 })
 }

@@ -12,6 +12,10 @@ import ./problem { Problem }
 import ./search
 
 pub fn find_order(problem: Problem, edit budget: Budget) -> Solution {
+  // No method gets steps from anywhere but the caller's budget.
+  claim never uses Budget.new except [Budget.lend]
+  claim budget.left <= old budget.left
+
   claim (result.method is :earliest_due_first)
     == (problem.goal is :worst_lateness or problem.cost(due_order.earliest_due_first(problem)) == 0)
   claim if result.method is :earliest_due_first {
@@ -37,6 +41,7 @@ pub fn find_order(problem: Problem, edit budget: Budget) -> Solution {
 
 fn find_core_order(problem: Problem, edit budget: Budget) -> Solution {
   proved require problem.goal is not :worst_lateness
+  claim budget.left <= old budget.left
 
   // An order only gets a method's name if it's that method's answer, on a shape where it's exact.
   claim match result.method {

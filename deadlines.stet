@@ -32,6 +32,9 @@ pub fn solve(jobs: [Job], goal: Goal, budget: Steps = default_budget) -> Plan fa
     }
   }
 
+  claim before choice.find_order(_, given) { given.left == budget }
+  claim choice.find_order.calls.size <= 1
+
   whole = Problem(jobs, goal)
   var steps = Budget(budget)
   found = choice.find_order(whole, edit steps)

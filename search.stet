@@ -12,6 +12,7 @@ import ./problem { Problem }
 const warm_up_passes = 100
 
 pub fn find_order(problem: Problem, edit budget: Budget) -> Solution {
+  claim budget.left <= old budget.left
   claim result.method is :finished_search | :unfinished_search
   claim if result.method.is_optimal {
     any branch_and_bound.find_order(_, _, _) returned found { found == result }

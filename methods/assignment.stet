@@ -11,6 +11,8 @@ pub fn applies(problem: Problem) -> Bool {
 
 // The Hungarian method, which takes fewer than n³ steps. It returns none if the budget runs out.
 pub fn cheapest_order(problem: Problem, edit budget: Budget) -> List<Int>? {
+  claim budget.left <= old budget.left
+
   count = problem.tasks.size
   var matching = Matching {
     holders: List.filled(count, none),

@@ -11,6 +11,7 @@ pub type Bounds { order: List<Int>, pub readonly is_doomed: List<Bool> }
 
 // Returns none if the budget runs out.
 pub fn prepare(problem: Problem, edit budget: Budget) -> Bounds? {
+  claim budget.left <= old budget.left
   claim (result is none) == (Budget.spend returned false)
 
   var is_doomed = List<Bool>(), seen_for = List.filled(problem.tasks.size, -1)

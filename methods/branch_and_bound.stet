@@ -15,6 +15,7 @@ const steps_per_choice = 40
 
 // Returns an order that costs no more than `known`, which is optimal if the search finishes.
 pub fn find_order(problem: Problem, known: [Int], edit budget: Budget) -> Solution {
+  claim budget.left <= old budget.left
   claim result.method is :finished_search | :unfinished_search
 
   // The order is called optimal just when the budget never cut the search short.
@@ -64,6 +65,7 @@ data Choices { next: Int, end: Int, is_forced: Bool }
 
 // Returns whether it finished. It keeps its own stack, since that gets as deep as there are tasks.
 fn Search.run(edit self, problem: Problem, edit budget: Budget) -> Bool {
+  claim budget.left <= old budget.left
   claim result == (Budget.spend never returned false)
 
   if @limits.least_cost(problem, @unplaced) >= @best_cost { return true }

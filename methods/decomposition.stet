@@ -13,6 +13,8 @@ pub fn applies(problem: Problem) -> Bool {
 
 // Returns none if the budget runs out.
 pub fn cheapest_order(problem: Problem, edit budget: Budget) -> List<Int>? {
+  claim budget.left <= old budget.left
+
   by_due = problem.order_by(task => (problem.tasks[task].due, problem.tasks[task].duration))
   sorted = problem.only(by_due)
   whole = part_of(sorted, sorted.all_except([]), 0) else return by_due

@@ -14,6 +14,8 @@ const wanted_passes = 12
 // Returns an order that costs no more than `start`. It moves tasks until no move helps, then shakes
 // the order up and does that again, for as long as the budget lasts.
 pub fn improve(problem: Problem, start: [Int], edit budget: Budget) -> List<Int> {
+  claim budget.left <= old budget.left
+
   if start.size < 2 { return start }
   reach = max(budget.left / start.size / wanted_passes / 2, 1)
   var rng = random.new(budget.left)
@@ -44,6 +46,8 @@ fn Line.new(problem: Problem, order: [Int]) -> Line {
 }
 
 fn Line.descend(edit self, problem: Problem, reach: Int, edit budget: Budget) {
+  claim budget.left <= old budget.left
+
   loop {
     cost_before = @cost
     for from in reverse 0..@order.size {
@@ -63,6 +67,8 @@ fn Line.descend(edit self, problem: Problem, reach: Int, edit budget: Budget) {
 
 // Makes a move whether or not it helps.
 fn Line.shake(edit self, problem: Problem, reach: Int, edit rng: random.Rng, edit budget: Budget) {
+  claim budget.left <= old budget.left
+
   from = rng.below(@order.size)
   direction = if rng.chance(0.5) { 1 } else { -1 }
   distance = rng.between(1, min(reach, @order.size))
@@ -82,6 +88,8 @@ fn Line.best_move(
   edit budget: Budget,
   is_farthest_best: Bool = false,
 ) -> Move? {
+  claim budget.left <= old budget.left
+
   @moves += 1
   links = if direction == 1 { problem.successors[..] } else { problem.predecessors[..] }
   room = if direction == 1 { @order.size - 1 - from } else { from }
