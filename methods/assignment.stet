@@ -11,7 +11,8 @@ pub fn applies(problem: Problem) -> Bool {
 
 // The Hungarian method, which takes fewer than n³ steps. It returns none if the budget runs out.
 pub fn cheapest_order(problem: Problem, edit budget: Budget) -> List<Int>? {
-  claim budget.left <= old budget.left
+  // It pays a step each time that it prices a task at a position.
+  claim Problem.penalty.calls.size <= old budget.left - budget.left
 
   count = problem.tasks.size
   var matching = Matching {
@@ -33,6 +34,8 @@ type Matching { holders: List<Int?>, task_prices: List<i128>, position_prices: L
 
 // Places one more task, by the cheapest chain of moves that ends at a free position.
 fn Matching.place(edit self, problem: Problem, newcomer: Int, edit budget: Budget) -> Bool {
+  claim Problem.penalty.calls.size <= old budget.left - budget.left
+
   count = @holders.size
   duration = problem.tasks[newcomer].duration
   var distances = List.filled(count, i128.max_value())

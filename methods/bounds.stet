@@ -1,5 +1,6 @@
 // Lower bounds on the cost of doing a set of tasks first. They let the search skip orders.
 import bitset { BitSet }
+import cost as work
 import ../budget { Budget }
 import ../problem { Problem }
 import ./moore_hodgson
@@ -13,6 +14,21 @@ pub type Bounds { order: List<Int>, pub readonly is_doomed: List<Bool> }
 pub fn prepare(problem: Problem, edit budget: Budget) -> Bounds? {
   claim budget.left <= old budget.left
   claim (result is none) == (Budget.spend returned false)
+
+  is_doomed = try find_doomed(problem, edit budget)
+  order = if problem.goal is :late_jobs {
+    problem.order_by(task => problem.tasks[task].due)
+  } else {
+    ratio.densest_first(problem)
+  }
+
+  Bounds { order, is_doomed }
+}
+
+fn find_doomed(problem: Problem, edit budget: Budget) -> List<Bool>? {
+  claim budget.left <= old budget.left
+  claim (result is none) == (Budget.spend returned false)
+  claim work.steps() <= 10 * (old budget.left - budget.left + problem.tasks.size + 1)
 
   var is_doomed = List<Bool>(), seen_for = List.filled(problem.tasks.size, -1)
   for task in 0..problem.tasks.size {
@@ -28,13 +44,7 @@ pub fn prepare(problem: Problem, edit budget: Budget) -> Bounds? {
     is_doomed.push(time > problem.tasks[task].due)
   }
 
-  order = if problem.goal is :late_jobs {
-    problem.order_by(task => problem.tasks[task].due)
-  } else {
-    ratio.densest_first(problem)
-  }
-
-  Bounds { order, is_doomed }
+  is_doomed
 }
 
 // No order of these tasks, starting at time 0, costs less than this.

@@ -65,12 +65,29 @@ data Choices { next: Int, end: Int, is_forced: Bool }
 
 // Returns whether it finished. It keeps its own stack, since that gets as deep as there are tasks.
 fn Search.run(edit self, problem: Problem, edit budget: Budget) -> Bool {
+  spec count = old @candidates.size
+
   claim budget.left <= old budget.left
   claim result == (Budget.spend never returned false)
+
+  // It pays for a look at every task whenever it weighs a choice, and for two more if it makes it.
+  claim count * (Search.gains_by_waiting.calls.size + 2 * Search.place.calls.size)
+    <= old budget.left - budget.left
+  claim before Search.has_better_rival(_, _, _) {
+    Search.has_better_rival.calls.size < Search.gains_by_waiting.calls.size
+  }
+
+  claim before Bounds.least_cost(_, _, _) {
+    Bounds.least_cost.calls.size < Search.place.calls.size + 1
+  }
 
   if @limits.least_cost(problem, @unplaced) >= @best_cost { return true }
   var stack: List<Choices> = [@choices(problem)]
   while stack.pop() is some(choices) {
+    invariant @candidates.size == count
+    invariant count * (Search.gains_by_waiting.calls.size + 2 * Search.place.calls.size)
+      <= old budget.left - budget.left
+
     at = @next_ready(choices) else {
       if not @tail.is_empty() { @take_back(problem) }
       continue

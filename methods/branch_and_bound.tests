@@ -14,3 +14,18 @@ test "from a poor start, it finishes with the least cost" (seed: Int, is_count: 
     expect problem.cost(found.order) == least_cost(jobs, problem.goal)
   }
 }
+
+test "a search that's one step short of finishing isn't called optimal" (
+  seed: Int,
+  is_count: Bool,
+) {
+  var rng = random.new(seed), ample = Budget(10_000_000)
+  problem =
+    Problem(random_jobs(edit rng, 9, 0.15), if is_count { :late_jobs } else { :weighted_delay })
+  start = problem.all_except([])
+  found = find_order(problem, start, edit ample)
+  needed = 10_000_000 - ample.left
+  var enough = Budget(needed), short = Budget(needed - 1)
+  expect find_order(problem, start, edit enough) == found and enough.left == 0
+  expect find_order(problem, start, edit short).method == :unfinished_search
+}

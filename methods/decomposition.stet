@@ -1,6 +1,7 @@
 // The exact method for tasks of one weight, without precedence (Lawler 1977). Some best order has
 // the longest task right after all the others that are due by some time, and before all the rest.
 // That splits the problem into two of the same kind, and their answers are worth remembering.
+import cost as work
 import ../budget { Budget }
 import ../problem { Problem }
 
@@ -66,6 +67,9 @@ fn sides(split: Split) -> List<Part> { [split.before, split.after].filter_map(si
 // before the next task is due, and no sooner than the due time plus the duration of each less
 // urgent task that it lets go first.
 fn splits_of(problem: Problem, part: Part, edit budget: Budget) -> List<Split>? {
+  claim budget.left <= old budget.left
+  claim work.steps() <= 10 * (old budget.left - budget.left + 1)
+
   if not budget.spend(part.last - part.first + steps_per_visit) { return none }
   var others = List<Int>()
   for task in part.first..=part.last {

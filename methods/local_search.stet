@@ -1,5 +1,6 @@
 // Improves an order by moving its tasks. It finds good orders quickly, but never shows that one is
 // the best.
+import cost as work
 import random
 import ../budget { Budget }
 import ../problem { Problem }
@@ -15,6 +16,9 @@ const wanted_passes = 12
 // the order up and does that again, for as long as the budget lasts.
 pub fn improve(problem: Problem, start: [Int], edit budget: Budget) -> List<Int> {
   claim budget.left <= old budget.left
+
+  // Each fresh start pays for its copy of the order.
+  claim (Line.descend.calls.size - 1) * start.size <= old budget.left - budget.left
 
   if start.size < 2 { return start }
   reach = max(budget.left / start.size / wanted_passes / 2, 1)
@@ -89,6 +93,7 @@ fn Line.best_move(
   is_farthest_best: Bool = false,
 ) -> Move? {
   claim budget.left <= old budget.left
+  claim work.steps() <= 10 * (old budget.left - budget.left + 1)
 
   @moves += 1
   links = if direction == 1 { problem.successors[..] } else { problem.predecessors[..] }

@@ -20,3 +20,10 @@ test "it finds the best order of a few jobs" {
   order = improve(problem, problem.all_except([]), edit budget)
   expect problem.cost(order) == least_cost(jobs, problem.goal)
 }
+
+test "it makes no move that it can't pay for" {
+  var rng = random.new(1), budget = Budget(each(0, 1))
+  problem = Problem(random_jobs(edit rng, 50), :weighted_delay)
+  start = problem.all_except([])
+  expect improve(problem, start, edit budget) == start
+}
