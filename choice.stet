@@ -19,7 +19,8 @@ pub fn find_order(problem: Problem, edit budget: Budget) -> Solution {
   claim (result.method is :earliest_due_first)
     == (problem.goal is :worst_lateness or problem.cost(due_order.earliest_due_first(problem)) == 0)
   claim if result.method is :earliest_due_first {
-    result.order == due_order.earliest_due_first(problem)
+    due_order.is_by_due_time(problem, result.order)
+      and result.order == due_order.earliest_due_first(problem)
   } else {
     any find_core_order(core, _) returned found {
       found.method == result.method and core.goal == problem.goal

@@ -8,6 +8,7 @@ import ./input
 import ./method
 import ./plan
 import ./problem { Problem }
+import ./proofs/worst_lateness
 
 pub type Steps = budget.Steps
 
@@ -32,11 +33,20 @@ pub fn solve(jobs: [Job], goal: Goal, budget: Steps = default_budget) -> Plan fa
     }
   }
 
+  // No plan of these jobs has a smaller worst lateness.
+  claim if succeeds and goal is :worst_lateness {
+    result.is_optimal() and every other: Plan {
+      if plan.has_exactly(other.slots, jobs) and other.goal == goal { result.cost <= other.cost }
+    }
+  }
+
   claim before choice.find_order(_, given) { given.left == budget }
   claim choice.find_order.calls.size <= 1
 
   whole = Problem(jobs, goal)
   var steps = Budget(budget)
   found = choice.find_order(whole, edit steps)
-  plan.make_plan(jobs, found.order.map(task => whole.tasks[task].job), goal, found.method)
+  made = plan.make_plan(jobs, found.order.map(task => whole.tasks[task].job), goal, found.method)
+  proof if goal is :worst_lateness { worst_lateness.is_least(jobs, whole, found.order, made) }
+  made
 }

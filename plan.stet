@@ -107,6 +107,7 @@ pub fn Plan.add(edit self, job: Job) fails Refusal {
 pub fn make_plan(jobs: [Job], order: [Int], goal: Goal, method: Method) -> Plan {
   proved require every job in jobs { job.duration >= 0 and job.weight >= 0 }
   claim has_exactly(result.slots, jobs) and result.goal == goal and result.method == method
+  claim is_layout(result.slots, jobs, order)
 
   slots = lay_out(jobs, order)
   check_has_every_job(jobs, order)
@@ -189,7 +190,7 @@ pub spec fn is_schedule(slots: [Slot]) -> Bool {
     and waits_for_predecessors(slots)
 }
 
-spec fn is_layout(slots: [Slot], jobs: [Job], order: [Int]) -> Bool {
+pub spec fn is_layout(slots: [Slot], jobs: [Job], order: [Int]) -> Bool {
   slots.size == order.size
     and has_true_times(slots)
     and every at, slot in slots { 0 <= order[at] < jobs.size and slot.job == jobs[order[at]] }

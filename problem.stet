@@ -21,12 +21,15 @@ pub type Problem {
   claim @end == @tasks.sum(task => task.duration)
   claim links_go_back(@predecessors)
   claim every task, later in @successors { later.size == links_to(@predecessors, task) }
+  claim are_among_links(@successors, @predecessors)
 
 // Keeps the jobs in their listed order, apart from moving predecessors ahead where that's needed.
 pub fn Problem.new(jobs: [Job], goal: Goal) -> Problem {
   claim if succeeds {
     every job in jobs { job.duration >= 0 and job.weight >= 0 }
   }
+
+  claim if succeeds { result.goal == goal and result.stands_for(jobs) }
 
   check_numbers(jobs, goal)
   predecessors = find_predecessors(jobs)
@@ -68,8 +71,16 @@ fn check_numbers(jobs: [Job], goal: Goal) {
 
 // Returns the positions of the jobs that each job waits for, with no repeats.
 fn find_predecessors(jobs: [Job]) -> List<List<Int>> {
+  claim if succeeds {
+    result.size == jobs.size and every later, earlier in result {
+      every each in earlier { is_named_by(jobs, each, later) }
+    }
+  }
+
   var positions = Map<Text, Int>()
   for at, job in jobs {
+    invariant every name, known in positions { 0 <= known < at and jobs[known].name == name }
+
     if positions.has(job.name) { fail Refusal.duplicate_name(job.name) }
     positions[job.name] = at
   }
@@ -96,14 +107,19 @@ pub fn positions_of(names: [Text], positions: Map<Text, Int>) -> List<Int> {
 // Makes a problem of the tasks in `order`, which has to list each one after all its predecessors.
 fn renumbered(goal: Goal, tasks: [Task], predecessors: [List<Int>], order: [Int]) -> Problem {
   proved require every task in tasks { task.duration >= 0 }
+  claim result.goal == goal and result.tasks.size == order.size
+  claim every at, task in order { 0 <= task < tasks.size and result.tasks[at] == tasks[task] }
+  claim are_renumbered(result.predecessors, predecessors, order)
 
   var new_index = List<Int?>.filled(tasks.size, none)
   var new_predecessors = List<List<Int>>()
   for at, task in order {
     invariant new_predecessors.size == at and links_go_back(new_predecessors)
-    invariant every index in new_index {
-      if index is some(known) { 0 <= known < at }
+    invariant every other, index in new_index {
+      if index is some(known) { 0 <= known < at and order[known] == other }
     }
+
+    invariant are_renumbered(new_predecessors, predecessors, order)
 
     earlier = predecessors[task].map(each => new_index[each] else panic("predecessors come first"))
     new_predecessors.push(earlier)
@@ -127,13 +143,13 @@ pub fn Problem.of_tasks(
 
   var successors = List.filled(tasks.size, List<Int>())
   for task, earlier in predecessors {
-    invariant successors.size == tasks.size
+    invariant successors.size == tasks.size and are_among_links(successors, predecessors)
     invariant every other, later in successors {
       later.size == links_to(predecessors[..task], other)
     }
 
     for at, each in earlier {
-      invariant successors.size == tasks.size
+      invariant successors.size == tasks.size and are_among_links(successors, predecessors)
       invariant every other, later in successors {
         later.size == links_to(predecessors[..task], other) + earlier[..at].count_of(other)
       }
@@ -218,4 +234,36 @@ pub spec fn links_go_back(predecessors: [List<Int>]) -> Bool {
 
 pub spec fn links_to(predecessors: [List<Int>], task: Int) -> Int {
   predecessors.sum(earlier => earlier.count_of(task))
+}
+
+spec fn are_among_links(successors: [List<Int>], predecessors: [List<Int>]) -> Bool {
+  every task, later in successors {
+    every next in later {
+      task < next < predecessors.size and predecessors[next].has(task)
+    }
+  }
+}
+
+// Each task has its job's times, and each link is one that the caller asked for.
+pub spec fn Problem.stands_for(self, jobs: [Job]) -> Bool {
+  (every task in @tasks {
+    0 <= task.job < jobs.size
+      and task.duration == jobs[task.job].duration
+      and task.due == jobs[task.job].due
+  })
+    and every task, earlier in @predecessors {
+      every each in earlier { is_named_by(jobs, @tasks[each].job, @tasks[task].job) }
+    }
+}
+
+spec fn is_named_by(jobs: [Job], earlier: Int, later: Int) -> Bool {
+  0 <= earlier < jobs.size and 0 <= later < jobs.size and jobs[later].after.has(jobs[earlier].name)
+}
+
+spec fn are_renumbered(links: [List<Int>], original: [List<Int>], order: [Int]) -> Bool {
+  links.size <= order.size and every at, earlier in links {
+    every each in earlier {
+      0 <= each < at and 0 <= order[at] < original.size and original[order[at]].has(order[each])
+    }
+  }
 }

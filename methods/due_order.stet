@@ -1,15 +1,59 @@
 // The exact rule for worst lateness, with any precedence (Jackson 1955, Lawler 1973).
 import ../problem { Problem }
 
-// Returns the tasks by due time, after tightening each one's so that there's still time for the
-// tasks that wait for it. If any order has no late task, this one has none.
+// Returns the tasks by their tightened due times. If any order has no late task, this one has none.
 pub fn earliest_due_first(problem: Problem) -> List<Int> {
+  claim is_by_due_time(problem, result)
+
+  dues = tightened_dues(problem)
+  order = problem.order_by(task => dues[task])
+  prove is_sorted_by(dues, order)
+  order
+}
+
+// Tightens each task's due time so that there's still time for the tasks that wait for it.
+fn tightened_dues(problem: Problem) -> List<Int> {
+  claim are_tightened(problem, result, 0)
+
   var dues = problem.tasks.map(task => task.due)
-  for task in reverse 0..dues.size {
+  for task in reverse 0..problem.tasks.size {
+    invariant are_tightened(problem, dues, task)
+
+    var due = problem.tasks[task].due
     for next in problem.successors[task] {
-      dues[task] = min(dues[task], dues[next] - problem.tasks[next].duration)
+      invariant is_tightened(problem, dues, task, due)
+
+      due = min(due, dues[next] - problem.tasks[next].duration)
     }
+
+    dues[task] = due
   }
 
-  problem.order_by(task => dues[task])
+  dues
+}
+
+pub spec fn is_by_due_time(problem: Problem, order: [Int]) -> Bool {
+  any dues: List<Int> {
+    are_tightened(problem, dues, 0) and is_sorted_by(dues, order)
+  }
+}
+
+pub spec fn is_sorted_by(dues: [Int], order: [Int]) -> Bool {
+  (every task in order { 0 <= task < dues.size }) and every i in 0..order.size {
+    every j in 0..i { dues[order[j]] <= dues[order[i]] }
+  }
+}
+
+pub spec fn are_tightened(problem: Problem, dues: [Int], from: Int) -> Bool {
+  dues.size == problem.tasks.size
+    and every task, due in dues { task < from or is_tightened(problem, dues, task, due) }
+}
+
+// The time is the task's own, or an earlier one that a task which waits for it needs.
+spec fn is_tightened(problem: Problem, dues: [Int], task: Int, due: Int) -> Bool {
+  dues.size == problem.tasks.size
+    and 0 <= task < dues.size
+    and due <= problem.tasks[task].due
+    and (due == problem.tasks[task].due
+      or any next in problem.successors[task] { due == dues[next] - problem.tasks[next].duration })
 }
