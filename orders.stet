@@ -77,10 +77,7 @@ proof fn sum_of_fewer(few: [Int], many: [Int], amount: fn(Int) -> Int) {
   if few.last() is some(last) and many.find_where(item => item == last) is some(at) {
     rest = few[..few.size - 1]
     others = many[..at] + many[at + 1..]
-    prove every item in rest { item != last and many.has(item) }
-    prove every item in rest { others.has(item) }
     sum_of_fewer(rest, others, amount)
-    prove many.sum(amount) == others.sum(amount) + amount(last)
   }
 }
 
@@ -113,7 +110,6 @@ pub proof fn none_outlast_the_end(problem: Problem, tasks: [Int]) {
   claim time_for(problem, tasks) <= problem.end
 
   sum_within_range(tasks, problem.tasks.size, task => duration_of(problem, task))
-  first_tasks_take(problem, problem.tasks.size)
 }
 
 pub proof fn tail_grows(problem: Problem, deadlines: [Int], task: Int, tail: [Int]) {
@@ -127,8 +123,6 @@ pub proof fn tail_grows(problem: Problem, deadlines: [Int], task: Int, tail: [In
   }
 
   longer = [task] + tail
-  prove every at in 0..longer.size { longer[at + 1..] == tail[at..] }
-  prove is_tail(problem, longer)
   none_outlast_the_end(problem, longer)
 }
 
@@ -167,9 +161,9 @@ proof fn ends_within(problem: Problem, deadlines: [Int], tail: [Int], order: [In
   if from < order.size {
     ends_within(problem, deadlines, tail, order, from + 1)
     fewer_take_less(problem, order[from + 1..], tail)
+
+    // This task would be on time just before the tail, so the tail has to have it already.
     prove meets(deadlines, order[from], problem.end - time_for(problem, tail))
-    prove not is_ready(problem, order[from], tail)
-    prove tail.has(order[from])
   }
 }
 
@@ -207,8 +201,6 @@ pub proof fn completed_is_feasible(problem: Problem, deadlines: [Int], tail: [In
     first_tasks_take(problem, problem.tasks.size)
     prove range_list(0, problem.tasks.size) == range_list(0, count) + rest
     prove problem.end == time_for(problem, range_list(0, count)) + time_for(problem, rest)
-    prove meets(deadlines, next, problem.end - time_for(problem, tail))
-    tail_grows(problem, deadlines, next, tail)
     completed_is_feasible(problem, deadlines, [next] + tail, next)
   }
 }

@@ -131,7 +131,6 @@ fn check_fits(slots: [Slot], goal: Goal, duration: Int) {
     invariant fits(slots[..at], goal, end) and total >= 0
     invariant if goal is :weighted_delay { total == slots[..at].sum(each => worst_cost(each, end)) }
 
-    prove slot.finish <= end
     proof worst_costs_add_up(slots, end, at)
     if not slot.is_late() { continue }
     worst_lateness = end.checked_sub(slot.job.due) else fail Refusal.too_large

@@ -89,8 +89,6 @@ fn fill(problem: Problem, deadlines: [Int], ranks: [Int]?) -> List<Int> {
 
   prove every task in 0..count {
     if is_ready(problem, task, placed) { is_free(waited_for_by, task) }
-  } by {
-    free_is_ready(waited_for_by, problem, placed, task)
   }
 
   tail.reverse()

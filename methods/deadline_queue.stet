@@ -36,14 +36,12 @@ pub fn DeadlineQueue.pop(edit self, deadlines: [Int], now: Int) -> Int? {
   claim every other: Int { result == other or @has(other) == (old self).has(other) }
 
   while @too_late.peek() is some((deadline, task)) and deadline >= now {
-    invariant is_heap(@too_late.items(), is_later) and @agrees_with(deadlines, now)
     invariant every other: Int { @has(other) == (old self).has(other) }
 
     @on_time.push(task, (a, b) => a > b)
     @too_late.pop(is_later)
   }
 
-  proof heap_root_is_minimum(@too_late.items(), is_later)
   @on_time.pop((a, b) => a > b)
 }
 

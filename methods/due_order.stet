@@ -6,9 +6,7 @@ pub fn earliest_due_first(problem: Problem) -> List<Int> {
   claim is_by_due_time(problem, result)
 
   dues = tightened_dues(problem)
-  order = problem.order_by(task => dues[task])
-  prove is_sorted_by(dues, order)
-  order
+  problem.order_by(task => dues[task])
 }
 
 // Tightens each task's due time so that there's still time for the tasks that wait for it.
@@ -21,8 +19,6 @@ fn tightened_dues(problem: Problem) -> List<Int> {
 
     var due = problem.tasks[task].due
     for next in problem.successors[task] {
-      invariant is_tightened(problem, dues, task, due)
-
       due = min(due, dues[next] - problem.tasks[next].duration)
     }
 

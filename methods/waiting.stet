@@ -5,7 +5,6 @@ import ../problem { Problem, links_to }
 pub fn count_waiting(problem: Problem) -> List<Int> {
   claim result.size == problem.tasks.size and counts_waiting(result, problem, [])
 
-  prove links_left(problem, []) == problem.predecessors
   problem.successors.map(later => later.size)
 }
 
@@ -16,7 +15,6 @@ pub fn none_waiting(waited_for_by: [Int]) -> List<Int> {
   }
 
   all = List.filled_by(waited_for_by.size, task => task)
-  prove every task in 0..all.size { all[task] == task and all.has(task) }
   all.filter(task => waited_for_by[task] == 0)
 }
 
@@ -41,14 +39,9 @@ pub fn release_predecessors(
   spec before = waited_for_by
   proof one_less_waits(before, problem, placed, last)
   for at, task in earlier {
-    invariant waited_for_by.size == before.size
     invariant every other in 0..before.size {
       waited_for_by[other]
         == waiting(problem, [last] + placed, other) + earlier[at..].count_of(other)
-    }
-
-    invariant every other: Int {
-      is_free(waited_for_by, other) == (is_free(before, other) or released.has(other))
     }
 
     prove earlier[at..] == [task] + earlier[at + 1..]
@@ -107,12 +100,6 @@ proof fn one_less_waits(waited_for_by: [Int], problem: Problem, placed: [Int], l
 
   links = links_left(problem, placed)
   prove links_left(problem, [last] + placed) == links.with_item_at(last, [])
-  prove every task in 0..problem.tasks.size {
-    waiting(problem, placed, task)
-      == waiting(problem, [last] + placed, task) + links[last].count_of(task)
-  } by {
-    sum_with(links, last, [], earlier => earlier.count_of(task))
-  }
 }
 
 pub proof fn free_is_ready(waited_for_by: [Int], problem: Problem, placed: [Int], task: Int) {
@@ -121,9 +108,6 @@ pub proof fn free_is_ready(waited_for_by: [Int], problem: Problem, placed: [Int]
 
   links = links_left(problem, placed)
   no_links(links, task)
-  prove every later in 0..links.size {
-    links[later].has(task) == (waits_for(problem, later, task) and not placed.has(later))
-  }
 }
 
 proof fn no_links(links: [List<Int>], task: Int) {

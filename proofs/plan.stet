@@ -36,12 +36,9 @@ proof fn safe_finish(before: [Slot], added: Job, jobs: [Job], order: [Int], at: 
     job => duration_at(jobs, job),
     job => safety.length_of(before, added.duration, job),
   )
-  prove finish == safety.work_in(before, added.duration, order[..at + 1])
   orders.sum_within_range(order[..at + 1], jobs.size, job => duration_at(jobs, job))
   first = range_list(0, before.size)
   if before.size > 0 { finish_is_sum(before, jobs, first, before.size - 1) }
-  prove time_for(jobs, first) == safety.end_of(before)
-  prove range_list(0, jobs.size) == first + [before.size]
 }
 
 proof fn safe_order_fits(before: [Slot], added: Job, goal: Goal, jobs: [Job], order: [Int]) {
@@ -79,13 +76,6 @@ proof fn safe_order_keeps_jobs(
   } by {
     finish_is_sum(slots, jobs, order, at)
     safe_finish(before, added, jobs, order, at)
-  }
-
-  prove order.has(before.size)
-  prove every job, slot in before {
-    order.has(job) and any kept in slots {
-      kept.job == slot.job and (slot.lateness > 0 or kept.finish <= slot.job.due)
-    }
   }
 }
 
@@ -155,7 +145,6 @@ proof fn safe_cost_fits(
     <= order.sum(job => worst_at(before, end, job))
   orders.sum_within_range(order, jobs.size, job => worst_at(before, end, job))
   first = range_list(0, before.size)
-  prove range_list(0, jobs.size) == first + [before.size]
   prove first.sum(job => worst_at(before, end, job))
     == before.sum(slot => safety.worst_cost(slot, end))
   prove slots.sum(slot => slot.job.weight * max(slot.lateness, 0))

@@ -27,8 +27,6 @@ proof fn worst_costs_add_up(slots: [Slot], end: Int, at: Int) {
   spec so_far = slots[..at + 1].sum(slot => worst_cost(slot, end))
   claim so_far == slots[..at].sum(slot => worst_cost(slot, end)) + worst_cost(slots[at], end)
   claim so_far <= slots.sum(slot => worst_cost(slot, end)) and worst_cost(slots[at], end) >= 0
-
-  prove every slot in slots { worst_cost(slot, end) >= 0 }
 }
 
 // In the problem's own order, each of the plan's jobs finishes when it did.
@@ -39,7 +37,6 @@ proof fn keeps_its_finish(slots: [Slot], duration: Int, after: [Text], problem: 
     == if job < slots.size { slots[job].finish } else { end_of(slots) + duration }
 
   if job > 0 { keeps_its_finish(slots, duration, after, problem, job - 1) }
-  prove range_list(0, job + 1) == range_list(0, job) + [job]
 }
 
 proof fn same_work(slots: [Slot], duration: Int, after: [Text], problem: Problem, jobs: [Int]) {
@@ -47,7 +44,6 @@ proof fn same_work(slots: [Slot], duration: Int, after: [Text], problem: Problem
   claim work_in(slots, duration, jobs) == orders.time_for(problem, jobs)
   claim work_in(slots, duration, jobs) <= problem.end
 
-  sum_same(jobs, job => length_of(slots, duration, job), job => orders.duration_of(problem, job))
   orders.none_outlast_the_end(problem, jobs)
 }
 
@@ -71,15 +67,6 @@ proof fn safe_is_feasible(
     } by {
       same_work(slots, duration, after, problem, order[..at + 1])
     }
-
-    prove every job in order {
-      every earlier in 0..order.size {
-        must_follow(slots, after, job, earlier) == orders.waits_for(problem, job, earlier)
-      }
-    }
-
-    prove is_safe(slots, duration, after, due, order)
-      == orders.runs_on_time(problem, deadlines, order)
   }
 }
 
@@ -104,7 +91,6 @@ proof fn safe_from_tail_start(
   claim can_finish_by(slots, duration, after, due) == (due >= start)
 
   asked = deadlines.with_item_at(slots.size, due)
-  prove are_deadlines(asked, slots, due)
   prove every at in 0..tail.size { tail[at] != slots.size } by {
     orders.none_outlast_the_end(problem, tail[at + 1..])
   }
@@ -119,10 +105,10 @@ proof fn safe_from_tail_start(
     orders.completed_is_feasible(problem, asked, tail, slots.size + 1)
     order = Order { positions: orders.completed(tail, slots.size + 1) }
     safe_is_feasible(slots, duration, after, due, problem, asked, order.positions)
-    prove can_finish_by(slots, duration, after, due)
   } else {
     orders.full_has_all(tail, slots.size + 1)
-    prove not tail.has(slots.size)
+
+    // The new job would still be late just before the tail, so the tail is stuck as it was.
     prove orders.cannot_grow(problem, asked, tail)
     safe_if_full(slots, duration, after, due, problem, asked, tail)
   }

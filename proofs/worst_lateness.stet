@@ -66,10 +66,6 @@ proof fn is_no_worse(
   }
 
   prove every at, slot in ours.slots { slot.lateness <= other.cost } by {
-    prove every earlier in 0..at + 1 {
-      is_done_by(other, ours.slots[earlier].job, dues[order[at]] + other.cost)
-    }
-
     first_is_soonest(ours, other, at + 1, dues[order[at]] + other.cost)
   }
 }
@@ -136,8 +132,6 @@ proof fn first_is_soonest(ours: Plan, other: Plan, count: Int, time: Int) {
   orders.sum_within_range(places, last + 1, at => duration_at(other.slots, at))
   finish_is_sum(other, last + 1)
   finish_is_sum(ours, count)
-  prove places.sum(at => duration_at(other.slots, at))
-    == range_list(0, count).sum(at => duration_at(ours.slots, at))
 }
 
 spec fn highest(numbers: [Int]) -> Int {
