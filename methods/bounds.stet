@@ -1,6 +1,5 @@
 // Lower bounds on the cost of doing a set of tasks first. They let the search skip orders.
 import bitset { BitSet }
-import cost as work
 import ../budget { Budget }
 import ../problem { Problem }
 import ./moore_hodgson
@@ -28,7 +27,9 @@ pub fn prepare(problem: Problem, edit budget: Budget) -> Bounds? {
 fn find_doomed(problem: Problem, edit budget: Budget) -> List<Bool>? {
   claim budget.left <= old budget.left
   claim (result is none) == (Budget.spend returned false)
-  claim work.steps() <= 10 * (old budget.left - budget.left + problem.tasks.size + 1)
+
+  // It pays for each link that it follows.
+  claim mark_seen.calls.size <= old budget.left - budget.left
 
   var is_doomed = List<Bool>(), seen_for = List.filled(problem.tasks.size, -1)
   for task in 0..problem.tasks.size {
@@ -37,7 +38,7 @@ fn find_doomed(problem: Problem, edit budget: Budget) -> List<Bool>? {
       if not budget.spend(1 + problem.predecessors[next].size) { return none }
       time += problem.tasks[next].duration
       for earlier in problem.predecessors[next] {
-        if replace(edit seen_for[earlier], task) != task { needed.push(earlier) }
+        if mark_seen(edit seen_for[earlier], task) { needed.push(earlier) }
       }
     }
 
@@ -46,6 +47,9 @@ fn find_doomed(problem: Problem, edit budget: Budget) -> List<Bool>? {
 
   is_doomed
 }
+
+// Returns whether this task's walk is here for the first time.
+fn mark_seen(edit seen_for: Int, task: Int) -> Bool { replace(edit seen_for, task) != task }
 
 // No order of these tasks, starting at time 0, costs less than this.
 pub fn Bounds.least_cost(self, problem: Problem, tasks: BitSet) -> Int {

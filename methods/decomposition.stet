@@ -1,7 +1,6 @@
 // The exact method for tasks of one weight, without precedence (Lawler 1977). Some best order has
 // the longest task right after all the others that are due by some time, and before all the rest.
 // That splits the problem into two of the same kind, and their answers are worth remembering.
-import cost as work
 import ../budget { Budget }
 import ../problem { Problem }
 
@@ -68,7 +67,9 @@ fn sides(split: Split) -> List<Part> { [split.before, split.after].filter_map(si
 // urgent task that it lets go first.
 fn splits_of(problem: Problem, part: Part, edit budget: Budget) -> List<Split>? {
   claim budget.left <= old budget.left
-  claim work.steps() <= 10 * (old budget.left - budget.left + 1)
+
+  // It pays for each two lengths that it compares.
+  claim length.calls.size <= 2 * (old budget.left - budget.left)
 
   if not budget.spend(part.last - part.first + steps_per_visit) { return none }
   var others = List<Int>()

@@ -1,6 +1,5 @@
 // Improves an order by moving its tasks. It finds good orders quickly, but never shows that one is
 // the best.
-import cost as work
 import random
 import ../budget { Budget }
 import ../problem { Problem }
@@ -93,7 +92,9 @@ fn Line.best_move(
   is_farthest_best: Bool = false,
 ) -> Move? {
   claim budget.left <= old budget.left
-  claim work.steps() <= 10 * (old budget.left - budget.left + 1)
+
+  // Passing a task prices it twice and each of the convoy once, and that's paid for.
+  claim Problem.penalty.calls.size <= 3 * (old budget.left - budget.left) + 1
 
   @moves += 1
   links = if direction == 1 { problem.successors[..] } else { problem.predecessors[..] }
@@ -101,6 +102,9 @@ fn Line.best_move(
   var convoy = List<Int>(), convoy_duration = 0, cost_before = 0, passed_change = 0
   var best_to: Int? = none, best_change = Int.max_value(), best_size = 0
   for distance in 0..=min(room, reach) {
+    invariant distance == 0 or convoy.size > 0
+    invariant Problem.penalty.calls.size <= 3 * (old budget.left - budget.left)
+
     at = from + direction * distance
     task = @order[at]
     penalty = problem.penalty(task, @finishes[at])
@@ -127,6 +131,8 @@ fn Line.best_move(
 
 // What the convoy's own tasks would cost, just past the position `to`.
 inline fn Line.convoy_cost(self, problem: Problem, convoy: [Int], to: Int) -> Int {
+  claim Problem.penalty.calls.size <= convoy.size
+
   is_later = to > convoy[0]
   var cost = 0, time = if is_later { @finishes[to] } else { @start_of(to) }
   for at in reverse convoy {

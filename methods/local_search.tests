@@ -1,4 +1,4 @@
-import /tests/model { least_cost, random_jobs }
+import /tests/model { job, least_cost, random_jobs }
 
 test "moves keep the precedence, the times and the cost true" (seed: Int, is_count: Bool) {
   var rng = random.new(seed), budget = Budget(1_000_000)
@@ -26,4 +26,12 @@ test "it makes no move that it can't pay for" {
   problem = Problem(random_jobs(edit rng, 50), :weighted_delay)
   start = problem.all_except([])
   expect improve(problem, start, edit budget) == start
+}
+
+test "moving a task pays for each of its links" {
+  waiting = List.filled_by(50, at => job("j{at}", 1, 0, after: ["hub"]))
+  problem = Problem([job("hub", 1, 0), job("other", 1, 0)] + waiting, :weighted_delay)
+  var line = Line(problem, problem.all_except([])), budget = Budget(100)
+  expect line.best_move(problem, 0, 1, 1, edit budget) is not none
+  expect budget.left == 100 - 2 - waiting.size
 }
