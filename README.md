@@ -35,7 +35,7 @@ Times are whole numbers in any one unit, and work starts at 0. Lateness is finis
 
 **Keep a promise with `add`.** Calling `solve` again minimizes the goal afresh, and may give up a job that was on time.
 
-The calls fail with a `Refusal` for a repeated or unknown name, a cycle, a negative duration or weight, or numbers whose sums might not fit in an Int.
+The calls fail with a `Refusal` for a repeated or unknown name, a cycle, a negative duration or weight, or numbers whose sums might not fit in an Int. If `add` would refuse a duration as too large, so does `promise`.
 
 ## Which method it uses
 It first sets aside the jobs that cost nothing at the end, and then looks at the shape of the rest.
@@ -58,18 +58,37 @@ It first sets aside the jobs that cost nothing at the end, and then looks at the
 The budget counts steps and not time, so the same call always gives the same plan. The default, 100 million, takes about a second. On random jobs, that was usually enough for the search to finish 30 jobs, the decomposition 100 and the assignment 300. If it runs out, you get the best order found, which isn't called optimal. A larger budget also takes more memory.
 
 ## What's proved and what's tested
-**Proved** of every plan:
-- Jobs run back to back from time 0, each for its whole duration, and never overlap.
-- Each lateness, and the cost, is the true one for that order.
-- An `add` that's refused changes nothing.
+### Every plan
+**Proved:** jobs run back to back from time 0, each for its whole duration, and never overlap. Each lateness, and the cost, is the true one for that order.
 
-**Checked on every call,** by checks that are proved to be enough. A bug in a method would panic, and not return a wrong plan:
-- The plan has each of your jobs exactly once, and none starts before its predecessors finish.
-- After `add`, the new job is on time, and so is every job that was.
+**Checked on every call of `solve`,** by checks that are proved to be enough: the plan has each of your jobs exactly once, and none starts before its predecessors finish. A bug in a method would panic, and not return a wrong plan.
 
-**Only tested,** against exhaustive answers for up to 10 jobs:
-- An order that's called optimal has the least cost, and each shape gets its exact method.
-- `promise` gives the earliest safe time, and `add` accepts that time.
-- Numbers near the limits of Int are refused or solved, and don't overflow.
+**Only tested:** that `solve` accepts every valid list, and doesn't panic or overflow, even near the limits of Int.
 
-That the search stops at its budget is only tested too, on up to 100,000 jobs.
+### Promises
+**Proved,** for any number of jobs and of names in `after`. safety.stet defines the terms.
+- `promise` gives the earliest safe time. Some order finishes the new job by then and leaves every on-time job on time, and no order does that sooner.
+- `promise` refuses only a negative duration, an unknown name, or a duration that could make a time or the cost too large if each late job came last.
+- `add` accepts the promised time, or any later one, if the job has a new name and a weight that isn't negative. For an earlier time, it fails with `:too_soon` and the promised one.
+- After `add`, the plan has each job once and keeps their precedence. The new job is on time, and so is every job that was. The goal is the same, and the plan isn't called optimal.
+- An `add` that's refused changes nothing, and neither call panics, short of running out of memory.
+
+**Only tested:** that they finish, on up to 100,000 jobs, and that `add` puts the new job as late as it can.
+
+### The label "optimal"
+**Proved:**
+- For `:worst_lateness`, the plan from `solve` is called optimal, and no plan of the same jobs costs less.
+- For the other goals, a plan is called optimal only if an exact method gave an answer and the test for its shape passed, or the exhaustive search ran and the budget never cut it short.
+
+**Only tested:** that such a plan really has the fewest late jobs or the least weighted delay, and that each shape gets its exact method. That includes setting jobs aside and putting them back. The costs are compared with:
+- exhaustive answers, on up to 9 jobs of any shape, and 10 with series-parallel precedence;
+- exact answers on 30 to 100 jobs that form three linked chains, or are copies of four kinds;
+- each other, for the search, the assignment and the decomposition, on 30 unlinked jobs of one duration or one weight.
+
+### The budget
+**Proved:**
+- `solve` starts with just the budget that you gave. No method makes or copies one, or ends with more steps than it got.
+- A share that's lent can pay for just what was lent, and the lender loses just what was spent. That's for one payment, and a share of a share is only tested.
+- Each budgeted method pays for the main work of its inner loop: the assignment for each price, the decomposition for each comparison of a job with a part's longest, the exhaustive search for each choice and each link that its bound follows, and the local search for each price of a move and each fresh start.
+
+**Only tested:** that the work around those loops stays in proportion, so that `solve` stops soon after the budget is spent, on up to 100,000 jobs.

@@ -26,8 +26,8 @@ pub fn Budget.lend<R>(edit self, most: Steps, work: fn(edit Budget) -> R) -> R {
   answer
 }
 
-// This is only here for its claim. All that `work` can do with a share is to spend some of it, so
-// it shows that a share has the right size, and that the lender loses just what was spent.
+// This is only here for its claim: a share can pay for just what was lent, and the lender loses
+// just what was spent.
 pub fn lending_is_exact(steps: Steps, most: Steps, wanted: Steps) -> Bool {
   claim result
   claim never panics

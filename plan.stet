@@ -1,5 +1,6 @@
 // A finished schedule. The methods only propose an order, and this module works out its times and
-// checks it, so the claims on Plan don't depend on any of them.
+// checks it, so the claims on Plan don't depend on any of them. The order for an added job is
+// proved right, and needs no check.
 part proofs/plan
 
 import ./input { Goal, Job, Refusal }
