@@ -75,7 +75,6 @@ proof fn safe_order_keeps_jobs(
     safety.is_in_time(before, added.due, order[at], slot.finish)
   } by {
     finish_is_sum(slots, jobs, order, at)
-    safe_finish(before, added, jobs, order, at)
   }
 }
 
