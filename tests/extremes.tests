@@ -80,6 +80,19 @@ test "a promise is kept however heavy its job is, and so is the next one" {
   expect plan.order() == ["x", "y", "late"] and plan.cost == 7
 }
 
+test "jobs that can't be late are never too heavy" {
+  most = Int.max_value()
+  jobs = [
+    Job { name: "a", duration: 1, due: 50, weight: most },
+    Job { name: "b", duration: 8, due: 50, weight: most, after: ["a"] },
+    Job { name: "overdue", duration: 2, due: 0, after: ["b"] },
+    Job { name: "other", duration: 3, due: 0 },
+  ]
+
+  plan = solve(jobs, :weighted_delay)
+  expect plan.is_optimal() and plan.cost == 3 + 14
+}
+
 test "times at both ends of Int" {
   most = Int.max_value()
   jobs = [

@@ -84,6 +84,17 @@ test "a dull job goes first if it unlocks a valuable one" {
   expect plan.order() == ["setup", "prize", "quick"] and plan.method == :series_parallel
 }
 
+test "overdue work is still exact if it waits for jobs with no deadline" {
+  jobs = List
+    .filled_by(50, at => [
+      job("setup {at}", 1 + at * 7 % 20, Int.max_value()),
+      job("run {at}", 1 + at * 11 % 30, 0, 1 + at % 9, ["setup {at}"]),
+    ])
+    .flat_map(pair => copy pair[..])
+
+  expect solve(jobs, :weighted_delay).method == :series_parallel
+}
+
 // Splits the jobs in two, and either leaves the parts side by side or has one wait for the other.
 // It then drops some of the links that follow from others.
 fn link_in_series_and_parallel(edit rng: random.Rng, edit jobs: [Job]) {
