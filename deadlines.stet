@@ -26,6 +26,9 @@ pub const default_budget = 100_000_000
 // budget limits the steps of work, where a step is about one look at one job. Rules that take about
 // as long as a sort don't count against it.
 pub fn solve(jobs: [Job], goal: Goal, budget: Steps = default_budget) -> Plan fails Refusal {
+  // A list is only refused for a fault in it. Finding a cycle is left to the graph library.
+  claim if input.is_well_formed(jobs, goal) { succeeds or fails :cycle(_) } else { fails }
+
   claim if succeeds { plan.has_exactly(result.slots, jobs) and result.goal == goal }
   claim if succeeds {
     any choice.find_order(asked, _) returned found {

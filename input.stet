@@ -47,3 +47,28 @@ Refusal is Shown {
     }
   }
 }
+
+// Whether a list has none of the faults that it can be refused for, apart from a cycle.
+pub spec fn is_well_formed(jobs: [Job], goal: Goal) -> Bool {
+  has_valid_names(jobs) and has_valid_numbers(jobs, goal)
+}
+
+pub spec fn has_valid_names(jobs: [Job]) -> Bool {
+  every at, job in jobs {
+    (every earlier in 0..at { jobs[earlier].name != job.name }) and every name in job.after {
+      any other in jobs { other.name == name }
+    }
+  }
+}
+
+// The times and the cost have to fit in an Int, even if each job came last.
+pub spec fn has_valid_numbers(jobs: [Job], goal: Goal) -> Bool {
+  end = jobs.sum(job => job.duration)
+  end <= Int.max_value()
+    and (every job in jobs {
+      job.duration >= 0 and job.weight >= 0 and end - job.due <= Int.max_value()
+    })
+    and if goal is :weighted_delay { jobs.sum(job => delay_at(job, end)) <= Int.max_value() }
+}
+
+pub spec fn delay_at(job: Job, finish: Int) -> Int { job.weight * max(finish - job.due, 0) }

@@ -1,6 +1,6 @@
 // A list of jobs that has been checked, in the form that the methods work on.
 import graph
-import ./input { Goal, Job, Refusal }
+import ./input { Goal, Job, Refusal, delay_at, has_valid_names, has_valid_numbers, is_well_formed }
 
 // A job's numbers, and its position in the caller's list.
 pub data Task { job: Int, duration: Int, due: Int, weight: Int }
@@ -25,10 +25,7 @@ pub type Problem {
 
 // Keeps the jobs in their listed order, apart from moving predecessors ahead where that's needed.
 pub fn Problem.new(jobs: [Job], goal: Goal) -> Problem {
-  claim if succeeds {
-    every job in jobs { job.duration >= 0 and job.weight >= 0 }
-  }
-
+  claim if is_well_formed(jobs, goal) { succeeds or fails :cycle(_) } else { fails }
   claim if succeeds { result.goal == goal and result.stands_for(jobs) }
 
   check_numbers(jobs, goal)
@@ -47,9 +44,7 @@ pub fn Problem.new(jobs: [Job], goal: Goal) -> Problem {
 // Refuses the jobs unless every time and cost, in every order, fits in an Int. The methods rely on
 // this, and do their sums without further checks.
 fn check_numbers(jobs: [Job], goal: Goal) {
-  claim if succeeds {
-    every job in jobs { job.duration >= 0 and job.weight >= 0 }
-  }
+  claim succeeds == has_valid_numbers(jobs, goal)
 
   var end = 0
   for job in jobs {
@@ -71,6 +66,7 @@ fn check_numbers(jobs: [Job], goal: Goal) {
 
 // Returns the positions of the jobs that each job waits for, with no repeats.
 fn find_predecessors(jobs: [Job]) -> List<List<Int>> {
+  claim succeeds == has_valid_names(jobs)
   claim if succeeds {
     result.size == jobs.size and every later, earlier in result {
       every each in earlier { is_named_by(jobs, each, later) }

@@ -123,6 +123,25 @@ test "overdue work with series-parallel precedence is always exact" (seed: Int) 
   }
 }
 
+// Setting a long job aside brings the end of the rest forward, so these count as having no
+// deadline.
+test "jobs that can't be late don't hide that shape, whatever they weigh" (seed: Int) {
+  var rng = random.new(seed)
+  for round in 0..rounds {
+    var jobs = random_jobs(edit rng, round % 10)
+    end = jobs.sum(j => j.duration)
+    for edit j in jobs {
+      j.due = if rng.chance(0.4) { end + rng.below(3) } else { 0 }
+      if j.due >= end and rng.chance(0.5) { j.weight = Int.max_value() >> (round % 2 * 20) }
+    }
+
+    link_in_series_and_parallel(edit rng, edit jobs)
+    if round % 2 == 1 { jobs.push(job("someday", 100, Int.max_value())) }
+    rng.shuffle(edit jobs)
+    expect_exact(jobs, :weighted_delay, [:smith_ratio, :agreeable_order, :series_parallel])
+  }
+}
+
 test "overdue work with any other precedence is never wrongly called optimal" (seed: Int) {
   var rng = random.new(seed)
   for round in 0..rounds {
