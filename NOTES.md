@@ -19,7 +19,8 @@
 - A job that finishes exactly at its due time is on time.
 - A due time may be negative, and a duration or a weight may be 0. A plan of no jobs costs 0.
 - Names are compared exactly, and naming a predecessor twice is the same as naming it once.
-- `:too_large` goes by the worst that any order could do, so a list can be refused though its best order would fit.
+- `:too_large` goes by what each job would cost if it came last, so a list can be refused though its best order would fit.
+- The weight of a job that can't be late in any order makes no difference, as long as it isn't negative.
 - `promise` and `add` refuse the same durations as `:too_large`. They go by what each late job would cost if it came last, so the new job's weight is never the reason.
 - A negative budget is the caller's mistake, and panics. A budget of 0 still gets every method that isn't budgeted, and otherwise a first guess.
 - The assignment and the decomposition get half of the budget. If that isn't enough, the search gets the rest.

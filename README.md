@@ -45,7 +45,7 @@ It first sets aside the jobs that cost nothing at the end, and then looks at the
 | `:worst_lateness`, the largest lateness | Any | `:earliest_due_first` |
 | `:late_jobs`, how many are late | No precedence | `:moore_hodgson` |
 | `:weighted_delay`, the sum of weight × lateness over late jobs | No precedence, and no job can be early | `:smith_ratio` |
-| | Chains, trees or other series-parallel precedence, and no job can be early | `:series_parallel` |
+| | Chains, trees or other series-parallel precedence, and no job that can be late can be early | `:series_parallel` |
 | | No precedence, and shorter jobs are also heavier and due sooner | `:agreeable_order` |
 | | No precedence, and all have one duration | `:assignment`, budgeted |
 | | No precedence, and all have one weight | `:decomposition`, budgeted |
@@ -59,11 +59,11 @@ The budget counts steps and not time, so the same call always gives the same pla
 
 ## What's proved and what's tested
 ### Every plan
-**Proved:** jobs run back to back from time 0, each for its whole duration, and never overlap. Each lateness, and the cost, is the true one for that order.
+**Proved:** jobs run back to back from time 0, each for its whole duration, and never overlap. Each lateness, and the cost, is the true one for that order. `solve` refuses a list with a repeated or unknown name, a negative duration or weight, or a time or cost that wouldn't fit in an Int if each job came last. It refuses no other list, except as a cycle.
 
 **Checked on every call of `solve`,** by checks that are proved to be enough: the plan has each of your jobs exactly once, and none starts before its predecessors finish. A bug in a method would panic, and not return a wrong plan.
 
-**Only tested:** that `solve` accepts every valid list, and doesn't panic or overflow, even near the limits of Int.
+**Only tested:** that a cycle which `solve` reports is a real one, that a refusal names the right fault, and that `solve` doesn't panic or overflow, even near the limits of Int.
 
 ### Promises
 **Proved,** for any number of jobs and of names in `after`. safety.stet defines the terms.

@@ -5,6 +5,11 @@ import ./input { Goal, Job, Refusal, delay_at, has_valid_names, has_valid_number
 // A job's numbers, and its position in the caller's list.
 pub data Task { job: Int, duration: Int, due: Int, weight: Int }
 
+// The task as part of work that's all done by `end`. If it's due no sooner, it can't be late.
+fn Task.ending_by(self, end: Int) -> Task {
+  Task { ..self, weight: if @due < end { @weight } else { 0 } }
+}
+
 // An order is a list of indexes into tasks. Each task comes after its predecessors in tasks itself,
 // so a stable sort of the indexes never breaks a precedence over a tie.
 pub type Problem {
@@ -19,6 +24,9 @@ pub type Problem {
   claim @predecessors.size == @tasks.size and @successors.size == @tasks.size
   claim every task in @tasks { task.duration >= 0 }
   claim @end == @tasks.sum(task => task.duration)
+  // A task that can't be late has no weight, so that it hides no shape. Each other weight is part
+  // of the worst cost, so their sum fits in an Int.
+  claim weights_all_count(@tasks, @end)
   claim links_go_back(@predecessors)
   claim every task, later in @successors { later.size == links_to(@predecessors, task) }
   claim are_among_links(@successors, @predecessors)
@@ -47,19 +55,26 @@ fn check_numbers(jobs: [Job], goal: Goal) {
   claim succeeds == has_valid_numbers(jobs, goal)
 
   var end = 0
-  for job in jobs {
+  for at, job in jobs {
+    invariant end == jobs[..at].sum(each => each.duration)
+    invariant every each in jobs[..at] { each.duration >= 0 and each.weight >= 0 }
+
     if job.duration < 0 { fail Refusal.negative_duration(job.name) }
     if job.weight < 0 { fail Refusal.negative_weight(job.name) }
     end = end.checked_add(job.duration) else fail Refusal.too_large
   }
 
-  var total_weight = 0, worst_cost = 0
-  for job in jobs {
+  var worst_cost = 0
+  for at, job in jobs {
+    invariant every each in jobs[..at] { end - each.due <= Int.max_value() }
+    invariant if goal is :weighted_delay {
+      worst_cost == jobs[..at].sum(each => delay_at(each, end))
+    }
+
     worst_lateness = end.checked_sub(job.due) else fail Refusal.too_large
     if goal is :weighted_delay {
       cost = job.weight.checked_mul(max(worst_lateness, 0)) else fail Refusal.too_large
       worst_cost = worst_cost.checked_add(cost) else fail Refusal.too_large
-      total_weight = total_weight.checked_add(job.weight) else fail Refusal.too_large
     }
   }
 }
@@ -104,7 +119,10 @@ pub fn positions_of(names: [Text], positions: Map<Text, Int>) -> List<Int> {
 fn renumbered(goal: Goal, tasks: [Task], predecessors: [List<Int>], order: [Int]) -> Problem {
   proved require every task in tasks { task.duration >= 0 }
   claim result.goal == goal and result.tasks.size == order.size
-  claim every at, task in order { 0 <= task < tasks.size and result.tasks[at] == tasks[task] }
+  claim every at, task in order {
+    0 <= task < tasks.size and result.tasks[at] == tasks[task].ending_by(result.end)
+  }
+
   claim are_renumbered(result.predecessors, predecessors, order)
 
   var new_index = List<Int?>.filled(tasks.size, none)
@@ -122,7 +140,8 @@ fn renumbered(goal: Goal, tasks: [Task], predecessors: [List<Int>], order: [Int]
     new_index[task] = at
   }
 
-  Problem.of_tasks(goal, order.map(task => tasks[task]), new_predecessors)
+  end = order.sum(task => tasks[task].duration)
+  Problem.of_tasks(goal, order.map(task => tasks[task].ending_by(end)), new_predecessors)
 }
 
 // Makes a problem of tasks that each come after their predecessors already.
@@ -133,6 +152,7 @@ pub fn Problem.of_tasks(
 ) -> Problem {
   proved require predecessors.size == tasks.size and links_go_back(predecessors)
   proved require every task in tasks { task.duration >= 0 }
+  proved require weights_all_count(tasks, tasks.sum(task => task.duration))
   claim result.goal == goal
     and result.tasks == old tasks
     and result.predecessors == old predecessors
@@ -220,6 +240,10 @@ pub fn Problem.cost(self, order: [Int]) -> Int {
   }
 
   cost
+}
+
+spec fn weights_all_count(tasks: [Task], end: Int) -> Bool {
+  every task in tasks { task.due < end or task.weight == 0 }
 }
 
 pub spec fn links_go_back(predecessors: [List<Int>]) -> Bool {

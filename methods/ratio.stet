@@ -34,12 +34,13 @@ pub fn is_never_early(problem: Problem, order: [Int]) -> Bool {
 }
 
 // Returns an order in which each task is as short, as heavy and as urgent as the next, if there is
-// one. No order is better.
+// one. No order is better. Work that takes no time delays nothing, so it can always go first.
 pub fn agreeable_order(problem: Problem) -> List<Int>? {
   tasks = problem.tasks
   order = problem.order_by(at => (tasks[at].duration, -tasks[at].weight, tasks[at].due))
   for at in 1..order.size {
-    if not goes_before(tasks[order[at - 1]], tasks[order[at]]) { return none }
+    earlier = tasks[order[at - 1]]
+    if earlier.duration > 0 and not goes_before(earlier, tasks[order[at]]) { return none }
   }
 
   order

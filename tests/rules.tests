@@ -78,6 +78,12 @@ test "weighted delay is exact if jobs differ in only one way" (seed: Int) {
   }
 }
 
+test "a job that takes no time goes first, however little it weighs" {
+  jobs = [job("print", 2, 0, 1, ["sign"]), job("sign", 0, 2), job("phone", 0, 1)]
+  plan = solve(jobs, :weighted_delay, budget: 0)
+  expect plan.order() == ["phone", "sign", "print"] and plan.method == :agreeable_order
+}
+
 test "a dull job goes first if it unlocks a valuable one" {
   jobs = [job("quick", 1, 0, 2), job("setup", 2, 0, 1), job("prize", 1, 0, 20, ["setup"])]
   plan = solve(jobs, :weighted_delay)
@@ -192,7 +198,7 @@ test "a decomposition that the budget cuts short isn't called optimal" {
 }
 
 test "a single chain needs no search" {
-  jobs = [job("c", 1, 3, 9, ["b"]), job("b", 2, 9, 1, ["a"]), job("a", 5, 1)]
+  jobs = [job("c", 3, 3, 9, ["b"]), job("b", 2, 9, 1, ["a"]), job("a", 5, 1)]
   plan = solve(jobs, each(Goal.late_jobs, :weighted_delay), budget: 0)
   expect plan.order() == ["a", "b", "c"] and plan.method == :only_order and plan.is_optimal()
 }
