@@ -15,7 +15,7 @@ pub fn find_order(problem: Problem, edit budget: Budget) -> Solution {
   claim budget.left <= old budget.left
   claim result.method is :finished_search | :unfinished_search
   claim if result.method.is_optimal {
-    any branch_and_bound.find_order(_, _, _) returned found { found == result }
+    any branch_and_bound.find_order(_, _, _, _) returned found { found == result }
   }
 
   // The better the order that the exhaustive search starts from, the more it can skip.

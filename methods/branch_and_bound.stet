@@ -8,13 +8,18 @@ import ./bounds { Bounds }
 import ./ratio
 
 // The most sets to remember. Past this the search is only slower, and its memory stops growing.
-const most_remembered = 1 << 20
+const default_memory = 1 << 20
 
 // What a choice costs besides its looks at each task, mostly to look its set up.
 const steps_per_choice = 40
 
 // Returns an order that costs no more than `known`, which is optimal if the search finishes.
-pub fn find_order(problem: Problem, known: [Int], edit budget: Budget) -> Solution {
+pub fn find_order(
+  problem: Problem,
+  known: [Int],
+  edit budget: Budget,
+  most_remembered: Int = default_memory,
+) -> Solution {
   claim budget.left <= old budget.left
   claim result.method is :finished_search | :unfinished_search
 
@@ -33,6 +38,7 @@ pub fn find_order(problem: Problem, known: [Int], edit budget: Budget) -> Soluti
     unplaced: BitSet.new().complement(known.size),
     waited_for_by: problem.successors.map(later => later.size),
     now: problem.end,
+    most_remembered,
   }
 
   is_finished = search.run(problem, edit budget)
@@ -58,6 +64,7 @@ type Search {
   now: Int,
   // The cheapest tail that has been tried after each set of unplaced tasks.
   cheapest_tails: Map<List<u64>, Int> = Map(),
+  most_remembered: Int,
 }
 
 // The candidates that are still to be tried for one position, as a range of their list.
@@ -67,8 +74,12 @@ data Choices { next: Int, end: Int, is_forced: Bool }
 fn Search.run(edit self, problem: Problem, edit budget: Budget) -> Bool {
   spec count = old @candidates.size
 
+  proved require @tail.is_empty()
   claim budget.left <= old budget.left
   claim result == (Budget.spend never returned false)
+
+  // It hasn't finished until it has come back from every choice that it made.
+  claim if result { @tail.is_empty() }
 
   // It pays for a look at every task whenever it weighs a choice, and for two more if it makes it.
   claim count * (Search.gains_by_waiting.calls.size + 2 * Search.place.calls.size)
@@ -84,7 +95,7 @@ fn Search.run(edit self, problem: Problem, edit budget: Budget) -> Bool {
   if @limits.least_cost(problem, @unplaced) >= @best_cost { return true }
   var stack: List<Choices> = [@choices(problem)]
   while stack.pop() is some(choices) {
-    invariant @candidates.size == count
+    invariant @candidates.size == count and @tail.size == max(stack.size - 1, 0)
     invariant count * (Search.gains_by_waiting.calls.size + 2 * Search.place.calls.size)
       <= old budget.left - budget.left
 
@@ -172,7 +183,7 @@ fn Search.is_promising(edit self, problem: Problem) -> Bool {
   if edit @cheapest_tails.get(@unplaced.key()) is some(cheapest) {
     if cheapest <= @tail_cost { return false }
     cheapest = @tail_cost
-  } else if @cheapest_tails.size < most_remembered {
+  } else if @cheapest_tails.size < @most_remembered {
     @cheapest_tails[@unplaced.key()] = @tail_cost
   }
 

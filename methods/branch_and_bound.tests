@@ -15,6 +15,21 @@ test "from a poor start, it finishes with the least cost" (seed: Int, is_count: 
   }
 }
 
+test "a search whose memory is full still finishes with the least cost" (
+  seed: Int,
+  is_count: Bool,
+) {
+  var rng = random.new(seed)
+  for round in 0..12 {
+    jobs = random_jobs(edit rng, 9, F64(round % 3) * 0.15)
+    problem = Problem(jobs, if is_count { :late_jobs } else { :weighted_delay })
+    var budget = Budget(1_000_000_000)
+    found = find_order(problem, problem.all_except([]), edit budget, most_remembered: round % 4 * 2)
+    expect found.method == :finished_search and problem.allows(found.order)
+    expect problem.cost(found.order) == least_cost(jobs, problem.goal)
+  }
+}
+
 test "a search that's one step short of finishing isn't called optimal" (
   seed: Int,
   is_count: Bool,
