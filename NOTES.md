@@ -25,4 +25,4 @@
 - A negative budget is the caller's mistake, and panics. A budget of 0 still gets every method that isn't budgeted, and otherwise a first guess.
 - The assignment and the decomposition get half of the budget. If that isn't enough, the search gets the rest.
 - A promise reserves nothing until its job is added.
-- `add` puts a job as late as its due time allows, and its plan is never called optimal.
+- If a new job fits between the others as they are, `add` puts it in the last such place. It only reorders them where there's none.

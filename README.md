@@ -73,14 +73,14 @@ The budget counts steps and not time, so the same call always gives the same pla
 - After `add`, the plan has each job once and keeps their precedence. The new job is on time, and so is every job that was. The goal is the same, and the plan isn't called optimal.
 - An `add` that's refused changes nothing, and neither call panics, short of running out of memory.
 
-**Only tested:** that they finish, on up to 100,000 jobs, and that `add` puts the new job as late as it can.
+**Only tested:** that they finish, on up to 100,000 jobs, and that `add` leaves the others in their order if the new job fits between them, and puts it in the last such place.
 
 ### The label "optimal"
 **Proved:**
 - For `:worst_lateness`, the plan from `solve` is called optimal, and no plan of the same jobs costs less.
-- For the other goals, a plan is called optimal only if an exact method gave an answer and the test for its shape passed, or the exhaustive search ran and the budget never cut it short.
+- For the other goals, a plan is called optimal only if an exact method gave an answer and the test for its shape passed, or the exhaustive search came back from every choice that it made, and the budget never cut it short.
 
-**Only tested:** that such a plan really has the fewest late jobs or the least weighted delay, and that each shape gets its exact method. That includes setting jobs aside and putting them back. The costs are compared with:
+**Only tested:** that such a plan really has the fewest late jobs or the least weighted delay, and that each shape gets its exact method. That includes setting jobs aside and putting them back, and which choices the search may skip. The costs are compared with:
 - exhaustive answers, on up to 9 jobs of any shape, and 10 with series-parallel precedence;
 - exact answers on 30 to 100 jobs that form three linked chains, or are copies of four kinds;
 - each other, for the search, the assignment and the decomposition, on 30 unlinked jobs of one duration or one weight.

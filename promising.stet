@@ -41,8 +41,8 @@ pub fn earliest_finish(slots: [Slot], goal: Goal, duration: Int, after: [Text]) 
   problem.end - tail.sum(task => problem.tasks[task].duration)
 }
 
-// Returns an order of positions in slots, where slots.size stands for the new job. That goes as
-// late as its due time allows, so that it disturbs the others least.
+// Returns an order of positions in slots, where slots.size stands for the new job. If it fits
+// between the others as they are, it takes the last such place, so that it delays the fewest.
 pub fn order_with(slots: [Slot], job: Job, goal: Goal) -> List<Int> {
   proved require is_schedule(slots)
   claim never panics

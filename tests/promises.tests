@@ -27,6 +27,38 @@ test "a job with time to spare goes as late as it can, and the others keep their
   expect plan.method == :job_added and not plan.is_optimal()
 }
 
+test "the others aren't reordered just to put a new job later" {
+  var plan = solve([job("a", 1, 50), job("b", 8, 50)], :late_jobs)
+  plan.add(job("new", 1, 9))
+  expect plan.order() == ["a", "new", "b"]
+}
+
+// Returns the last place at which a job could be slipped into the plan, leaving its order alone.
+fn last_safe_gap(plan: Plan, newcomer: Job) -> Int? {
+  List.filled_by(plan.slots.size + 1, gap => gap).find_last_where(gap => {
+    start = plan.slots[..gap].sum(slot => slot.job.duration)
+    start + newcomer.duration <= newcomer.due and plan.slots[gap..].all(slot => {
+      not newcomer.after.has(slot.job.name)
+        and (slot.lateness > 0 or slot.lateness + newcomer.duration <= 0)
+    })
+  })
+}
+
+test "a job that fits between the others takes the last such place" (seed: Int, goal: Goal) {
+  var rng = random.new(seed)
+  for count in 0..=10 {
+    var plan = solve(random_jobs(edit rng, count, 0.2), goal, budget: 2000)
+    duration = rng.below(6)
+    after = rng.sample(plan.order(), rng.below(3))
+    newcomer = job("new", duration, plan.promise(duration, after) + rng.below(40), 1, after)
+    gap = last_safe_gap(plan, newcomer) else continue
+    var expected = plan.order()
+    expected.insert(gap, "new")
+    plan.add(newcomer)
+    expect plan.order() == expected
+  }
+}
+
 test "a job that's refused changes nothing" {
   var plan = solve([job("a", 3, 3)], :weighted_delay)
   expect plan.add(job("b", 1, 3)) fails :too_soon(4)
