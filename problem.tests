@@ -18,6 +18,32 @@ test "a list that can't be scheduled is refused, with the names at fault" {
   expect Problem([Job { ..job("a"), weight: -1 }], :late_jobs) fails :negative_weight("a")
 }
 
+test "a list is refused as a cycle just if it has one, and each job named waits for the next" (
+  links: [(u8, u8); 6],
+) {
+  var jobs = List.filled_by(6, at => job("j{at}"))
+  for (later, earlier) in links { jobs[later % 6].after.push("j{earlier % 6}") }
+
+  var done = Set<Text>()
+  for _ in jobs {
+    for next in jobs {
+      if next.after.all(name => done.has(name)) { done.add(next.name) }
+    }
+  }
+
+  if done.size == jobs.size {
+    expect Problem(jobs, :late_jobs) succeeds
+  } else {
+    expect Problem(jobs, :late_jobs) fails :cycle(names) and is_cycle(jobs, names)
+  }
+}
+
+fn is_cycle(jobs: [Job], names: [Text]) -> Bool {
+  not names.is_empty() and List.filled_by(names.size, at => at).all(at => {
+    jobs.any(one => one.name == names[at] and one.after.has(names[(at + 1) % names.size]))
+  })
+}
+
 test "numbers that could overflow are refused" {
   most = Int.max_value()
   expect Problem([Job { ..job("a"), duration: most }], :late_jobs) succeeds

@@ -111,6 +111,14 @@ test "many jobs of one duration or one weight get the least cost" {
   expect times_used >= 5  // A quicker rule fits some of them.
 }
 
+test "a search that can't finish goes on improving its order until the budget is gone" {
+  var rng = random.new(1), budget = Budget(200_000)
+  jobs = shuffled(edit rng, chains(edit rng, 300))
+  problem = Problem(jobs, each(:late_jobs, :weighted_delay))
+  expect find_order(problem, edit budget).method == :unfinished_search
+  expect budget.left < jobs.size
+}
+
 // No model is quick enough for these, so two methods that work in different ways check each other.
 test "the search agrees with the exact methods on 30 jobs that all differ" {
   set_time_limit(120s)
