@@ -3,6 +3,7 @@
 ## Open questions about the spec
 - **What is "weighted delay"?** We take it as each job's weight times how long after its due time it finishes, added up. Finishing early earns nothing. With every due time at 0, it's the weighted sum of finish times, which is the other reading.
 - **Do weights count toward "late jobs"?** We say no: each late job counts as one. Only weighted delay reads weights.
+- **Which shapes have to get an exact method?** We take it as those in README.md's table. Others have known rules too, but go to the search, which may not finish on 100 jobs: weighted delay where shorter jobs are never lighter, weighted delay with one due time for all, and one setup job that all the rest wait for.
 - **What may a promise disturb?** The spec protects only on-time jobs and asks for the earliest time. So keeping a promise may reorder the plan, and may make a job that's already late much later.
 - **What is "adding a job"?** We take it as `Plan.add`. Solving the longer list afresh minimizes the goal again, and that may give up a job that was on time.
 

@@ -55,7 +55,7 @@ It first sets aside the jobs that cost nothing at the end, and then looks at the
 
 `:moore_hodgson`, `:smith_ratio` and `:agreeable_order` also apply with precedence, if their order happens to keep it. The methods that aren't budgeted take a few seconds at most for a million jobs, as do `promise` and `add`.
 
-The budget counts steps and not time, so the same call always gives the same plan. The default, 100 million, takes about a second. On random jobs, that was usually enough for the search to finish 30 jobs, the decomposition 100 and the assignment 300. If it runs out, you get the best order found, which isn't called optimal. A larger budget also takes more memory.
+The budget counts steps and not time, so the same call always gives the same plan. The default, 100 million, takes about a second for up to 10,000 jobs, and about ten for a million. On random jobs, that was usually enough for the search to finish 30 jobs, the decomposition 100 and the assignment 300. If it runs out, you get the best order found, which isn't called optimal. A larger budget also takes more memory.
 
 ## What's proved and what's tested
 ### Every plan
@@ -91,4 +91,4 @@ The budget counts steps and not time, so the same call always gives the same pla
 - A share that's lent can pay for just what was lent, and the lender loses just what was spent. That's for one payment, and a share of a share is only tested.
 - Each budgeted method pays for the main work of its inner loop: the assignment for each price, the decomposition for each comparison of a job with a part's longest, the exhaustive search for each choice and each link that its bound follows, and the local search for each price of a move and each fresh start.
 
-**Only tested:** that the work around those loops stays in proportion, so that `solve` stops soon after the budget is spent, on up to 100,000 jobs.
+**Only tested:** that the work around those loops stays in proportion, so that `solve` stops soon after the budget is spent. test/scale.stet runs 100,000 jobs and prints the times, but sets no limit on them.

@@ -19,7 +19,7 @@ pub type Method = method.Method
 pub type Plan = plan.Plan
 pub type Slot = plan.Slot
 
-// Enough for about a second of searching.
+// Enough for about a second of searching, or longer on a very long list.
 pub const default_budget = 100_000_000
 
 // Returns the best order that it finds for the goal, and the plan says whether it's optimal. The
