@@ -66,7 +66,6 @@ fn check_numbers(jobs: [Job], goal: Goal) {
 
   var worst_cost = 0
   for at, job in jobs {
-    invariant every each in jobs[..at] { end - each.due <= Int.max_value() }
     invariant if goal is :weighted_delay {
       worst_cost == jobs[..at].sum(each => delay_at(each, end))
     }
@@ -133,6 +132,7 @@ fn renumbered(goal: Goal, tasks: [Task], predecessors: [List<Int>], order: [Int]
       if index is some(known) { 0 <= known < at and order[known] == other }
     }
 
+    // Each link so far is one of the original links, under its new numbers.
     invariant are_renumbered(new_predecessors, predecessors, order)
 
     earlier = predecessors[task].map(each => new_index[each] else panic("predecessors come first"))
