@@ -49,6 +49,7 @@ It first sets aside the jobs that cost nothing at the end, and then looks at the
 | | No precedence, and shorter jobs are also heavier and due sooner | `:agreeable_order` |
 | | No precedence, and all have one duration | `:assignment`, budgeted |
 | | No precedence, and all have one weight | `:decomposition`, budgeted |
+| | No precedence, and all have one due time | `:common_due`, budgeted |
 | Either of the last two | Every job can be on time | `:earliest_due_first` |
 | | A single chain | `:only_order` |
 | | Anything else | `:finished_search` or `:unfinished_search`, budgeted |

@@ -3,6 +3,7 @@ import ./budget { Budget }
 import ./method { Method, Solution }
 import ./methods/assignment
 import ./methods/backward
+import ./methods/common_due
 import ./methods/decomposition
 import ./methods/due_order
 import ./methods/moore_hodgson
@@ -68,6 +69,9 @@ fn find_core_order(problem: Problem, edit budget: Budget) -> Solution {
     :decomposition => is_unlinked_delay(problem)
       and (every task in problem.tasks { task.weight == problem.tasks[0].weight })
       and any decomposition.cheapest_order(_, _) returned some(order) { order == result.order }
+    :common_due => is_unlinked_delay(problem)
+      and (every task in problem.tasks { task.due == problem.tasks[0].due })
+      and any common_due.cheapest_order(_, _) returned some(order) { order == result.order }
     :finished_search | :unfinished_search => any search.find_order(_, _) returned found {
       found == result
     }
@@ -76,6 +80,14 @@ fn find_core_order(problem: Problem, edit budget: Budget) -> Solution {
 
   exact = if problem.goal is :late_jobs { late_jobs_rule(problem) } else { delay_rule(problem) }
   if (exact else only_order(problem)) is some(solution) { return solution }
+
+  // This spends nothing unless it can finish, so it needs nothing held back for the search.
+  if problem.goal is :weighted_delay
+      and not problem.has_precedence()
+      and common_due.applies(problem)
+      and common_due.cheapest_order(problem, edit budget) is some(order) {
+    return Solution { order, method: :common_due }
+  }
 
   // Half is held back, so that a method that can't finish leaves something for the search.
   slow = budget.lend(budget.left / 2, (edit share) => slow_exact_method(problem, edit share))

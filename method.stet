@@ -17,6 +17,8 @@ pub table Method     | is_optimal: Bool {
   assignment         | true
   // Lawler's splitting around the longest job, for jobs that all have the same weight.
   decomposition      | true
+  // Lawler and Moore's table of which jobs to make late, for jobs that are all due at one time.
+  common_due         | true
   // A search that ruled out every better order.
   finished_search    | true
   // The best order that had been seen when the budget ran out.

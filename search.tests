@@ -89,16 +89,16 @@ test "many jobs of a few kinds get the least cost" {
 }
 
 fn shaped_for(method: Method, jobs: [Job]) -> List<Job> {
-  jobs.map(j => if method is :assignment {
-    Job { ..j, duration: 10 }
-  } else {
-    Job { ..j, weight: 2 }
+  jobs.map(j => match method {
+    :assignment => Job { ..j, duration: 10 }
+    :decomposition => Job { ..j, weight: 2 }
+    else => Job { ..j, due: jobs[0].due }
   })
 }
 
-test "many jobs of one duration or one weight get the least cost" {
+test "many jobs of one duration, one weight or one due time get the least cost" {
   set_time_limit(120s)
-  method = each(Method.assignment, :decomposition)
+  method = each(Method.assignment, :decomposition, :common_due)
   var rng = random.new(1), times_used = 0
   for count in 30..=100 by 5 {
     kinds = shaped_for(method, random_kinds(edit rng, count))
@@ -122,7 +122,7 @@ test "a search that can't finish goes on improving its order until the budget is
 // No model is quick enough for these, so two methods that work in different ways check each other.
 test "the search agrees with the exact methods on 30 jobs that all differ" {
   set_time_limit(120s)
-  method = each(Method.assignment, :decomposition)
+  method = each(Method.assignment, :decomposition, :common_due)
   var rng = random.new(each(0..4))
   jobs = shaped_for(method, List.filled_by(30, at => {
     job("j{at}", rng.between(1, 20), rng.below(210), rng.between(1, 10))

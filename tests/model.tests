@@ -27,6 +27,13 @@ pub fn random_jobs(edit rng: random.Rng, count: Int, link_chance: F64 = 0.0) -> 
   jobs
 }
 
+// The durations are 1 to 100, in a scattered order.
+pub fn hundred_jobs(due: fn(Int) -> Int, weight: fn(Int) -> Int) -> List<Job> {
+  List.filled_by(100, at => at + 1).map(i => job("j{i}", 37 * i % 100 + 1, due(i), weight(i)))
+}
+
+pub fn hundred_due_together() -> List<Job> { hundred_jobs(_ => 2500, i => i % 7 + 1) }
+
 // A set of jobs has a bit for each position.
 fn has(set: Int, at: Int) -> Bool { ((set >> at) & 1) == 1 }
 
