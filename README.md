@@ -52,7 +52,10 @@ It first sets aside the jobs that cost nothing at the end, and then looks at the
 | | No precedence, and all have one due time | `:common_due`, budgeted |
 | Either of the last two | Every job can be on time | `:earliest_due_first` |
 | | A single chain | `:only_order` |
+| | Jobs that have to be first or last, around any of these shapes | The method for the rest |
 | | Anything else | `:finished_search` or `:unfinished_search`, budgeted |
+
+For the last two goals, a job that every other waits for, or that waits for all the others, has no choice of place, even if the waiting is through others. There may be several in a row, and at both ends. If no exact method fits with those jobs in, the rest is solved as a list of its own that starts when the first jobs end. The fixed jobs' lateness still counts, so `:earliest_due_first` can then mean that only they are late.
 
 `:moore_hodgson`, `:smith_ratio` and `:agreeable_order` also apply with precedence, if their order happens to keep it. The methods that aren't budgeted take a few seconds at most for a million jobs, as do `promise` and `add`.
 

@@ -6,6 +6,7 @@ import ./methods/backward
 import ./methods/common_due
 import ./methods/decomposition
 import ./methods/due_order
+import ./methods/fixed_ends
 import ./methods/moore_hodgson
 import ./methods/ratio
 import ./methods/series_parallel
@@ -17,19 +18,28 @@ pub fn find_order(problem: Problem, edit budget: Budget) -> Solution {
   claim never uses Budget.new except [Budget.lend]
   claim budget.left <= old budget.left
 
-  claim (result.method is :earliest_due_first)
-    == (problem.goal is :worst_lateness or problem.cost(due_order.earliest_due_first(problem)) == 0)
-  claim if result.method is :earliest_due_first {
-    due_order.is_by_due_time(problem, result.order)
+  claim if problem.goal is :worst_lateness {
+    result.method is :earliest_due_first
+      and due_order.is_by_due_time(problem, result.order)
       and result.order == due_order.earliest_due_first(problem)
   } else {
-    any find_core_order(core, _) returned found {
-      found.method == result.method and core.goal == problem.goal
-    }
+    any order_list(asked, _) returned found { asked == problem and found == result }
   }
 
+  if problem.goal is :worst_lateness {
+    return Solution { order: due_order.earliest_due_first(problem), method: :earliest_due_first }
+  }
+
+  order_list(problem, edit budget)
+}
+
+// Orders the caller's list, or what's left of one between the tasks that have to be first and last.
+fn order_list(problem: Problem, edit budget: Budget) -> Solution {
+  proved require problem.goal is not :worst_lateness
+  claim budget.left <= old budget.left
+
   by_due = due_order.earliest_due_first(problem)
-  if problem.goal is :worst_lateness or problem.cost(by_due) == 0 {
+  if problem.cost(by_due) == 0 {
     return Solution { order: by_due, method: :earliest_due_first }
   }
 
@@ -37,32 +47,70 @@ pub fn find_order(problem: Problem, edit budget: Budget) -> Solution {
   // those aside makes the problem smaller, and keeps them from hiding the shape of the rest.
   tail = backward.fill_from_end(problem, problem.free_until())
   head = problem.all_except(tail)
-  found = find_core_order(problem.only(head), edit budget)
-  Solution { order: found.order.map(task => head[task]) + tail, method: found.method }
+  core = problem.only(head)
+  var found = quick_rule(core)
+
+  // The whole list's ends go before the core's, since a rule may fit the rest with those still in.
+  if found is none and not has_slow_method(core) {
+    if order_between_ends(problem, edit budget) is some(whole) { return whole }
+    found = order_between_ends(core, edit budget)
+  }
+
+  solution = found else budgeted_order(core, edit budget)
+  Solution { order: solution.order.map(task => head[task]) + tail, method: solution.method }
 }
 
-fn find_core_order(problem: Problem, edit budget: Budget) -> Solution {
+// The fixed tasks cost the same in every order, so the best order of the rest is the best of all.
+// Returns none if there are no such tasks.
+fn order_between_ends(problem: Problem, edit budget: Budget) -> Solution? {
   proved require problem.goal is not :worst_lateness
   claim budget.left <= old budget.left
 
+  ends = try fixed_ends.find(problem)
+
+  // Some rules depend on how ties are broken, so the rest is listed as the caller listed it.
+  listed = ends.rest.sorted_by(task => problem.tasks[task].job)
+  rest = problem.part(listed, ends.first.sum(task => problem.tasks[task].duration))
+  found = order_list(rest, edit budget)
+  middle = found.order.map(task => listed[rest.tasks[task].job])
+  Solution { order: ends.first + middle + ends.last, method: found.method }
+}
+
+fn quick_rule(problem: Problem) -> Solution? {
+  proved require problem.goal is not :worst_lateness
+
   // An order only gets a method's name if it's that method's answer, on a shape where it's exact.
+  claim if result is some(Solution { order, method }) {
+    match method {
+      :only_order => order == range_list(0, problem.tasks.size)
+        and every task in 1..problem.tasks.size { problem.is_linked(task - 1, task) }
+      :moore_hodgson => problem.goal is :late_jobs
+        and order == moore_hodgson.fewest_late(problem)
+        and problem.allows(order)
+      :smith_ratio => problem.goal is :weighted_delay
+        and order == ratio.densest_first(problem)
+        and ratio.is_never_early(problem, order)
+        and problem.allows(order)
+      :agreeable_order => problem.goal is :weighted_delay
+        and ratio.agreeable_order(problem) == order
+        and problem.allows(order)
+      :series_parallel => problem.goal is :weighted_delay
+        and series_parallel.least_weighted_finish(problem) == order
+        and ratio.is_never_early(problem, order)
+        and problem.allows(order)
+      else => false
+    }
+  }
+
+  exact = if problem.goal is :late_jobs { late_jobs_rule(problem) } else { delay_rule(problem) }
+  exact else only_order(problem)
+}
+
+fn budgeted_order(problem: Problem, edit budget: Budget) -> Solution {
+  claim budget.left <= old budget.left
+
+  // The same goes for these methods.
   claim match result.method {
-    :only_order => result.order == range_list(0, problem.tasks.size)
-      and every task in 1..problem.tasks.size { problem.is_linked(task - 1, task) }
-    :moore_hodgson => problem.goal is :late_jobs
-      and result.order == moore_hodgson.fewest_late(problem)
-      and problem.allows(result.order)
-    :smith_ratio => problem.goal is :weighted_delay
-      and result.order == ratio.densest_first(problem)
-      and ratio.is_never_early(problem, result.order)
-      and problem.allows(result.order)
-    :agreeable_order => problem.goal is :weighted_delay
-      and ratio.agreeable_order(problem) == result.order
-      and problem.allows(result.order)
-    :series_parallel => problem.goal is :weighted_delay
-      and series_parallel.least_weighted_finish(problem) == result.order
-      and ratio.is_never_early(problem, result.order)
-      and problem.allows(result.order)
     :assignment => is_unlinked_delay(problem)
       and (every task in problem.tasks { task.duration == problem.tasks[0].duration })
       and any assignment.cheapest_order(_, _) returned some(order) { order == result.order }
@@ -75,11 +123,8 @@ fn find_core_order(problem: Problem, edit budget: Budget) -> Solution {
     :finished_search | :unfinished_search => any search.find_order(_, _) returned found {
       found == result
     }
-    :earliest_due_first | :job_added => false
+    else => false
   }
-
-  exact = if problem.goal is :late_jobs { late_jobs_rule(problem) } else { delay_rule(problem) }
-  if (exact else only_order(problem)) is some(solution) { return solution }
 
   // This spends nothing unless it can finish, so it needs nothing held back for the search.
   if problem.goal is :weighted_delay
@@ -129,16 +174,20 @@ fn only_order(problem: Problem) -> Solution? {
 }
 
 // These are for weighted delay without precedence. They take too long to run without a budget.
+fn has_slow_method(problem: Problem) -> Bool {
+  problem.goal is :weighted_delay
+    and not problem.has_precedence()
+    and (assignment.applies(problem) or decomposition.applies(problem))
+}
+
 fn slow_exact_method(problem: Problem, edit share: Budget) -> Solution? {
-  if problem.goal is not :weighted_delay or problem.has_precedence() { return none }
+  if not has_slow_method(problem) { return none }
   if assignment.applies(problem) {
     order = try assignment.cheapest_order(problem, edit share)
     Solution { order, method: :assignment }
-  } else if decomposition.applies(problem) {
+  } else {
     order = try decomposition.cheapest_order(problem, edit share)
     Solution { order, method: :decomposition }
-  } else {
-    none
   }
 }
 

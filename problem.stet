@@ -193,6 +193,23 @@ pub fn Problem.only(self, order: [Int]) -> Problem {
   renumbered(@goal, @tasks, @predecessors, order)
 }
 
+// Returns the problem that these tasks would be as a list of their own, whose work starts at this
+// time. That list has them in the order given, and only their links to each other.
+pub fn Problem.part(self, members: [Int], start: Int) -> Problem {
+  var positions = List<Int?>.filled(@tasks.size, none)
+  for at, task in members { positions[task] = at }
+  predecessors = members.map(task => @predecessors[task].filter_map(each => positions[each]))
+  order = graph.Graph.of_lists(predecessors).reverse_toposort() catch _ {
+    panic("a problem has no cycle")
+  }
+
+  tasks = List.filled_by(members.size, at => {
+    Task { ..@tasks[members[at]], job: at, due: @tasks[members[at]].due - start }
+  })
+
+  renumbered(@goal, tasks, predecessors, order.map(at => Int(at)))
+}
+
 pub fn Problem.has_precedence(self) -> Bool { @predecessors.any(earlier => not earlier.is_empty()) }
 
 // Whether `later` waits directly for `earlier`.

@@ -34,6 +34,17 @@ pub fn hundred_jobs(due: fn(Int) -> Int, weight: fn(Int) -> Int) -> List<Job> {
 
 pub fn hundred_due_together() -> List<Job> { hundred_jobs(_ => 2500, i => i % 7 + 1) }
 
+// Puts a job in front, for all the others to wait for.
+pub fn after_setup(setup: Job, jobs: [Job]) -> List<Job> {
+  [setup] + jobs.map(j => if j.after.is_empty() { Job { ..j, after: [setup.name] } } else { j })
+}
+
+// Adds a job that waits for all the others, some of them only through others.
+pub fn before_shipping(jobs: [Job], ship: Job) -> List<Job> {
+  after = jobs.map(j => j.name).filter(name => not jobs.any(j => j.after.has(name)))
+  jobs + [Job { ..ship, after }]
+}
+
 // A set of jobs has a bit for each position.
 fn has(set: Int, at: Int) -> Bool { ((set >> at) & 1) == 1 }
 

@@ -1,0 +1,58 @@
+// Jobs that have to be first or last don't hide the shape of the rest.
+import deadlines { Job, solve }
+import ./model { after_setup, before_shipping, hundred_due_together, hundred_jobs, job }
+
+fn hundred_of_one_weight() -> List<Job> { hundred_jobs(i => 1000 + 53 * i % 2000, _ => 1) }
+
+fn warm_up() -> Job { job("warm-up", 15, 1_000_000) }
+
+test "a warm-up doesn't hide one due time" {
+  plan = solve(after_setup(warm_up(), hundred_due_together()), :weighted_delay)
+  expect plan.cost == 87_972 and plan.method == :common_due and plan.order()[0] == "warm-up"
+}
+
+test "a warm-up doesn't hide one weight" {
+  set_time_limit(120s)
+  plan = solve(after_setup(warm_up(), hundred_of_one_weight()), :weighted_delay)
+  expect plan.cost == 45_772 and plan.method == :decomposition
+}
+
+test "late jobs after a warm-up need no budget" {
+  plan = solve(after_setup(warm_up(), hundred_of_one_weight()), :late_jobs, budget: 0)
+  expect plan.cost == 24 and plan.method == :moore_hodgson
+}
+
+test "clean, then set up, then the work, then ship" {
+  set_time_limit(120s)
+  work = before_shipping(hundred_of_one_weight(), job("ship", 5, 5000, 4))
+  jobs = after_setup(job("clean", 5, 0, 2), after_setup(job("setup", 10, 12, 3), work))
+  plan = solve(jobs, :weighted_delay)
+  expect plan.order()[..2] == ["clean", "setup"]
+  expect plan.slots[102].job.name == "ship" and plan.slots[102].finish == 5070
+  expect plan.cost == 46_071 and plan.method == :decomposition
+}
+
+test "a job that can wait until the end needn't wait for the warm-up" {
+  jobs = after_setup(warm_up(), hundred_due_together()) + [job("file", 3, 1_000_000)]
+  plan = solve(jobs, :weighted_delay)
+  expect plan.cost == 87_972 and plan.method == :common_due
+}
+
+test "if only a fixed job is late, the rest go by due time" {
+  jobs = after_setup(job("setup", 2, 0, 3), [job("a", 1, 7, 5), job("b", 4, 6)])
+  plan = solve(before_shipping(jobs, job("ship", 1, 7)), :weighted_delay, budget: 0)
+  expect plan.order() == ["setup", "b", "a", "ship"]
+  expect plan.cost == 6 + 1 and plan.method == :earliest_due_first
+}
+
+test "a rule that fits the whole list is still the one that's used" {
+  jobs = after_setup(job("setup", 5, 0), [job("a", 2, 0, 1), job("b", 1, 0, 3)])
+  expect solve(jobs, :weighted_delay).method == :series_parallel
+}
+
+test "a rest with no exact method is only called optimal if the search finishes" {
+  rest = [job("a", 3, 8), job("b", 2, 9, 5, ["a"]), job("c", 2, 7, 2), job("d", 1, 11, 3)]
+  jobs = after_setup(job("setup", 5, 0), rest)
+  expect solve(jobs, :weighted_delay).method == :finished_search
+  expect solve(jobs, :weighted_delay, budget: 0).method == :unfinished_search
+}
