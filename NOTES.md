@@ -30,5 +30,6 @@ None.
 - Huge times never take huge memory: a list whose table for `:common_due` would take over 64 MiB is searched, whatever the budget.
 - Jobs that have to be first or last are only taken out if no exact method fits with them in. The rest is then solved as a list of its own, which starts when the first jobs end, and `plan.method` is that list's.
 - A job also counts as having to be first or last if it does once the jobs that cost nothing at the end are set aside.
+- Taking out a last job can let others be set aside, and so leave a new last job. After three such rounds, all that remain are done at once, and `plan.method` is for what's left at the end.
 - A promise reserves nothing until its job is added.
 - If a new job fits between the others as they are, `add` puts it in the last such place. It only reorders them where there's none.

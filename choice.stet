@@ -13,6 +13,10 @@ import ./methods/series_parallel
 import ./problem { Problem }
 import ./search
 
+// Taking out a last task can let others be set aside, which can leave a new last task, and so on.
+// Each round takes about as long as a sort, and isn't budgeted, so only this many go one by one.
+const single_rounds = 3
+
 pub fn find_order(problem: Problem, edit budget: Budget) -> Solution {
   // No method gets steps from anywhere but the caller's budget.
   claim never uses Budget.new except [Budget.lend]
@@ -23,18 +27,18 @@ pub fn find_order(problem: Problem, edit budget: Budget) -> Solution {
       and due_order.is_by_due_time(problem, result.order)
       and result.order == due_order.earliest_due_first(problem)
   } else {
-    any order_list(asked, _) returned found { asked == problem and found == result }
+    any order_list(asked, _, _) returned found { asked == problem and found == result }
   }
 
   if problem.goal is :worst_lateness {
     return Solution { order: due_order.earliest_due_first(problem), method: :earliest_due_first }
   }
 
-  order_list(problem, edit budget)
+  order_list(problem, 0, edit budget)
 }
 
 // Orders the caller's list, or what's left of one between the tasks that have to be first and last.
-fn order_list(problem: Problem, edit budget: Budget) -> Solution {
+fn order_list(problem: Problem, round: Int, edit budget: Budget) -> Solution {
   proved require problem.goal is not :worst_lateness
   claim budget.left <= old budget.left
 
@@ -45,15 +49,20 @@ fn order_list(problem: Problem, edit budget: Budget) -> Solution {
 
   // A task that costs nothing when it's last is last in some best order (Elmaghraby 1968). Setting
   // those aside makes the problem smaller, and keeps them from hiding the shape of the rest.
-  tail = backward.fill_from_end(problem, problem.free_until())
+  tail = if round < single_rounds {
+    backward.fill_from_end(problem, problem.free_until())
+  } else {
+    fixed_ends.settled_tail(problem)
+  }
+
   head = problem.all_except(tail)
   core = problem.only(head)
   var found = quick_rule(core)
 
   // The whole list's ends go before the core's, since a rule may fit the rest with those still in.
   if found is none and not has_slow_method(core) {
-    if order_between_ends(problem, edit budget) is some(whole) { return whole }
-    found = order_between_ends(core, edit budget)
+    if order_between_ends(problem, round, edit budget) is some(whole) { return whole }
+    found = order_between_ends(core, round, edit budget)
   }
 
   solution = found else budgeted_order(core, edit budget)
@@ -62,7 +71,7 @@ fn order_list(problem: Problem, edit budget: Budget) -> Solution {
 
 // The fixed tasks cost the same in every order, so the best order of the rest is the best of all.
 // Returns none if there are no such tasks.
-fn order_between_ends(problem: Problem, edit budget: Budget) -> Solution? {
+fn order_between_ends(problem: Problem, round: Int, edit budget: Budget) -> Solution? {
   proved require problem.goal is not :worst_lateness
   claim budget.left <= old budget.left
 
@@ -71,7 +80,7 @@ fn order_between_ends(problem: Problem, edit budget: Budget) -> Solution? {
   // Some rules depend on how ties are broken, so the rest is listed as the caller listed it.
   listed = ends.rest.sorted_by(task => problem.tasks[task].job)
   rest = problem.part(listed, ends.first.sum(task => problem.tasks[task].duration))
-  found = order_list(rest, edit budget)
+  found = order_list(rest, round + 1, edit budget)
   middle = found.order.map(task => listed[rest.tasks[task].job])
   Solution { order: ends.first + middle + ends.last, method: found.method }
 }

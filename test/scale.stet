@@ -28,6 +28,29 @@ fn make_jobs(count: Int, links: Links) -> List<Job> {
   })
 }
 
+// Has a long row of jobs go first, and another go last. Each of those also waits for a job that's
+// only free once the later ones have been taken out.
+fn between_fixed_jobs(work: [Job]) -> List<Job> {
+  count = work.size
+  var jobs = List.filled_by(count, at => Job {
+    name: "setup {at}",
+    duration: 1,
+    due: count - at,
+    after: if at == 0 { [] } else { ["setup {at - 1}"] },
+  })
+
+  jobs.extend(work.map(job => Job { ..job, after: ["setup {count - 1}"] }))
+  var before = work.map(job => job.name), now = jobs.sum(job => job.duration)
+  for at in 0..count {
+    jobs.push(Job { name: "label {at}", duration: 1, due: now + 1 })
+    jobs.push(Job { name: "ship {at}", duration: 1, due: 0, after: before + ["label {at}"] })
+    before = ["ship {at}"]
+    now += 2
+  }
+
+  jobs
+}
+
 fn run(label: Str, jobs: [Job], goal: Goal, expected: Method) {
   started = Clock.monotonic()
   var plan = deadlines.solve(jobs, goal)
@@ -61,6 +84,17 @@ fn main() {
     :weighted_delay,
     :unfinished_search,
   )
+
+  run(
+    "one due time",
+    unlinked.map(job => Job { ..job, due: count * 25 }),
+    :weighted_delay,
+    :unfinished_search,
+  )
+
+  fixed = between_fixed_jobs(make_jobs(count / 4, :unlinked))
+  run("fixed ends", fixed, :late_jobs, :moore_hodgson)
+  run("fixed ends", fixed, :weighted_delay, :unfinished_search)
 
   for links in [Links.comb, :tree, :fan_in] {
     overdue = make_jobs(count, links).map(job => Job { ..job, due: 0 })

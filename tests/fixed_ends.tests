@@ -1,6 +1,9 @@
 // Jobs that have to be first or last don't hide the shape of the rest.
-import deadlines { Job, solve }
-import ./model { after_setup, before_shipping, hundred_due_together, hundred_jobs, job }
+import deadlines { Goal, Job, solve }
+import random
+import ./model {
+  after_setup, before_shipping, hundred_due_together, hundred_jobs, job, least_cost, random_jobs,
+}
 
 fn hundred_of_one_weight() -> List<Job> { hundred_jobs(i => 1000 + 53 * i % 2000, _ => 1) }
 
@@ -55,4 +58,38 @@ test "a rest with no exact method is only called optimal if the search finishes"
   jobs = after_setup(job("setup", 5, 0), rest)
   expect solve(jobs, :weighted_delay).method == :finished_search
   expect solve(jobs, :weighted_delay, budget: 0).method == :unfinished_search
+}
+
+// Each shipment waits for the one before, and for a label that's due just as the shipment starts.
+fn with_shipments(jobs: [Job], count: Int) -> List<Job> {
+  var longer = copy jobs
+  for at in 0..count {
+    longer.push(job("label {at}", 1, longer.sum(j => j.duration) + 1))
+    longer = before_shipping(longer, job("ship {at}", 2, 0))
+  }
+
+  longer
+}
+
+test "many rounds of last jobs and jobs set aside don't hide the shape" {
+  count = each(1, 2, 3, 4, 5, 30)
+  jobs = with_shipments(after_setup(warm_up(), hundred_due_together()), count)
+  plan = solve(jobs, :weighted_delay)
+  shipping = List.filled_by(count, at => 15 + 5050 + 3 * (at + 1)).sum()
+  expect plan.cost == 87_972 + shipping and plan.method == :common_due
+}
+
+test "many rounds still get the least cost, whichever labels can be on time" (seed: Int) {
+  var rng = random.new(seed)
+  count = rng.between(1, 3)
+  var jobs = with_shipments(random_jobs(edit rng, count, 0.2), 5)
+  for edit j in jobs[count..] {
+    if rng.chance(0.2) {
+      j = Job { ..j, due: j.due - rng.below(3), weight: rng.below(40) }
+    }
+  }
+
+  goal = if rng.chance(0.5) { Goal.late_jobs } else { :weighted_delay }
+  plan = solve(jobs, goal)
+  expect plan.is_optimal() and plan.cost == least_cost(jobs, goal)
 }
