@@ -42,6 +42,22 @@ fn order_list(problem: Problem, round: Int, edit budget: Budget) -> Solution {
   proved require problem.goal is not :worst_lateness
   claim budget.left <= old budget.left
 
+  // A list that's all on time goes by due time. Any other gets its method's name from its core, or
+  // from the rest between its fixed tasks.
+  claim if problem.cost(due_order.earliest_due_first(problem)) == 0 {
+    result.method is :earliest_due_first and result.order == due_order.earliest_due_first(problem)
+  } else {
+    (any quick_rule(core) returned some(found) {
+      found.method == result.method and core.goal == problem.goal
+    })
+      or (any budgeted_order(core, _) returned found {
+        found.method == result.method and core.goal == problem.goal
+      })
+      or any order_between_ends(list, _, _) returned some(found) {
+        found.method == result.method and list.goal == problem.goal
+      }
+  }
+
   by_due = due_order.earliest_due_first(problem)
   if problem.cost(by_due) == 0 {
     return Solution { order: by_due, method: :earliest_due_first }
@@ -74,12 +90,21 @@ fn order_list(problem: Problem, round: Int, edit budget: Budget) -> Solution {
 fn order_between_ends(problem: Problem, round: Int, edit budget: Budget) -> Solution? {
   proved require problem.goal is not :worst_lateness
   claim budget.left <= old budget.left
+  claim if result is some(solution) {
+    any order_list(rest, _, _) returned found {
+      found.method == solution.method and rest.goal == problem.goal
+    }
+  } else {
+    budget.left == old budget.left
+  }
 
   ends = try fixed_ends.find(problem)
 
   // Some rules depend on how ties are broken, so the rest is listed as the caller listed it.
   listed = ends.rest.sorted_by(task => problem.tasks[task].job)
   rest = problem.part(listed, ends.first.sum(task => problem.tasks[task].duration))
+
+  // allow(may-not-terminate): the round after the single ones leaves no fixed task.
   found = order_list(rest, round + 1, edit budget)
   middle = found.order.map(task => listed[rest.tasks[task].job])
   Solution { order: ends.first + middle + ends.last, method: found.method }
@@ -133,6 +158,11 @@ fn budgeted_order(problem: Problem, edit budget: Budget) -> Solution {
       found == result
     }
     else => false
+  }
+
+  // Only the assignment and the decomposition can leave the search less than the whole budget.
+  claim before search.find_order(_, given) {
+    has_slow_method(problem) or given.left == old budget.left
   }
 
   // This spends nothing unless it can finish, so it needs nothing held back for the search.

@@ -196,6 +196,17 @@ pub fn Problem.only(self, order: [Int]) -> Problem {
 // Returns the problem that these tasks would be as a list of their own, whose work starts at this
 // time. That list has them in the order given, and only their links to each other.
 pub fn Problem.part(self, members: [Int], start: Int) -> Problem {
+  claim result.goal == @goal and result.tasks.size == members.size
+
+  // Each task is one of the members, with its due time counted from the start.
+  claim every task in result.tasks {
+    0 <= task.job < members.size
+      and 0 <= members[task.job] < @tasks.size
+      and task.duration == @tasks[members[task.job]].duration
+      and task.due == @tasks[members[task.job]].due - start
+      and task.weight == (if task.due < result.end { @tasks[members[task.job]].weight } else { 0 })
+  }
+
   var positions = List<Int?>.filled(@tasks.size, none)
   for at, task in members { positions[task] = at }
   predecessors = members.map(task => @predecessors[task].filter_map(each => positions[each]))

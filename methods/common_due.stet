@@ -23,9 +23,21 @@ pub fn applies(problem: Problem) -> Bool {
 // It pays for all its work before it starts. If it can't, or the table would be too large, it
 // returns none and spends nothing.
 pub fn cheapest_order(problem: Problem, edit budget: Budget) -> List<Int>? {
+  proved require applies(problem)
+  claim budget.left <= old budget.left
+  claim if result is none { budget.left == old budget.left }
+
+  // It pays a step for each cell, which looks up two costs.
+  claim Row.cost.calls.size <= 2 * (old budget.left - budget.left)
+
+  // Whatever the times and the budget, it starts no table that's too large.
+  claim before order_around(_, time, _, others) {
+    width_of(problem, time) * (8 * bytes_per_column + others.size) <= 8 * most_bytes
+  }
+
   count = problem.tasks.size
   due = problem.tasks.first()?.due else return []
-  width = min(due, problem.end - due) + 1
+  width = width_of(problem, due)
   if width > most_bytes / (bytes_per_column + count.ceil_div(8)) { return none }
 
   // Each pivot gets a table, with a row for each task.
@@ -33,13 +45,18 @@ pub fn cheapest_order(problem: Problem, edit budget: Budget) -> List<Int>? {
 
   densest = ratio.densest_first(problem)
   var best = densest
-  for pivot in densest {
-    order = order_around(problem, pivot, densest.filter(task => task != pivot), width) else continue
+  for at, pivot in densest {
+    invariant Row.cost.calls.size <= 2 * at * count * width
+
+    order = order_around(problem, due, pivot, densest.filter(task => task != pivot)) else continue
     if problem.cost(order) < problem.cost(best) { best = order }
   }
 
   best
 }
+
+// The most cells in a row. Choosing the late time chooses the on-time one, and both have to fit.
+fn width_of(problem: Problem, due: Int) -> Int { min(due, problem.end - due) + 1 }
 
 // The least cost of some tasks, for each total time that the late ones among them could take, from
 // `shortest` up. It's none where no choice of them adds up to that time.
@@ -49,18 +66,26 @@ fn Row.cost(self, late_time: Int) -> Int? { try @costs.get(late_time - @shortest
 
 // Returns the cheapest order in which the pivot is running at the due time, if there is one. The
 // other tasks are given densest first, so each that's made late goes just before those that are.
-fn order_around(problem: Problem, pivot: Int, others: [Int], width: Int) -> List<Int>? {
-  due = problem.tasks[pivot].due
+fn order_around(problem: Problem, due: Int, pivot: Int, others: [Int]) -> List<Int>? {
+  proved require 0 <= due <= problem.end
+  claim Row.cost.calls.size <= 2 * others.size * width_of(problem, due)
+
+  width = width_of(problem, due)
   var row = Row { shortest: 0, costs: [0] }, next = Row { shortest: 0, costs: [] }
   var is_late = BitSet.new(), total = 0
   for at, task in reverse others {
+    invariant Row.cost.calls.size <= 2 * (others.size - at) * width
+
     duration = problem.tasks[task].duration
     total += duration
 
     // The on-time tasks have to fit before the due time, and the late ones after it.
     next.shortest = max(total - due, 0)
     next.costs.clear()
+    spec paid = 2 * (others.size - at - 1) * width
     for late_time in next.shortest..=min(total, problem.end - due) {
+      invariant Row.cost.calls.size <= paid + 2 * (late_time - next.shortest)
+
       var cost = row.cost(late_time)
       if row.cost(late_time - duration) is some(behind) {
         if_late = behind + problem.penalty(task, problem.end - (late_time - duration))
