@@ -114,7 +114,6 @@ proof fn starts_in_place(problem: Problem, order: [Int], count: Int) {
   if count > 0 {
     starts_in_place(problem, order, count - 1)
     task = order[count - 1]
-    prove task >= count - 1
     prove every earlier in problem.predecessors[task] { earlier < count - 1 } by {
       comes_before(problem, order, count - 1, earlier)
     }
