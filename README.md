@@ -59,7 +59,7 @@ For the last two goals, a job that every other waits for, or that waits for all 
 
 `:moore_hodgson`, `:smith_ratio` and `:agreeable_order` also apply with precedence, if their order happens to keep it. The methods that aren't budgeted take a few seconds at most for a million jobs, as do `promise` and `add`.
 
-The budget counts steps and not time, so the same call always gives the same plan. The default, 100 million, takes about a second for up to 10,000 jobs, and about ten for a million. On random jobs, that was usually enough for the search to finish 30 jobs, the decomposition 100 and the assignment 300. If it runs out, you get the best order found, which isn't called optimal. A larger budget also takes more memory.
+The budget counts steps and not time, so the same call always gives the same plan. The default, 100 million, takes about a second for up to 10,000 jobs, and about ten for a million. On random jobs, that was usually enough for the search to finish 30 jobs, the decomposition 100 and the assignment 300. It's always enough for `:common_due` on 100 jobs with durations up to 100. That method's price is about n² times the work before the due time or after it, whichever is less. If the budget can't pay that, or its table would take over 64 MiB, the list is searched with the whole budget. If the budget runs out, you get the best order found, which isn't called optimal. A larger budget also takes more memory.
 
 ## What's proved and what's tested
 ### Every plan
@@ -82,17 +82,19 @@ The budget counts steps and not time, so the same call always gives the same pla
 ### The label "optimal"
 **Proved:**
 - For `:worst_lateness`, the plan from `solve` is called optimal, and no plan of the same jobs costs less.
-- For the other goals, a plan is called optimal only if an exact method gave an answer and the test for its shape passed, or the exhaustive search came back from every choice that it made, and the budget never cut it short.
+- For the other goals, a plan is called optimal only if an exact method gave an answer and the test for its shape passed, or the exhaustive search came back from every choice that it made, and the budget never cut it short. That may be for the rest of the list, without the jobs that were set aside or fixed. For `:common_due`, the test is weighted delay, no precedence and one due time.
+- The jobs that are found to have to be first or last have those places in every order that keeps the precedence.
 
-**Only tested:** that such a plan really has the fewest late jobs or the least weighted delay, and that each shape gets its exact method. That includes setting jobs aside and putting them back, and which choices the search may skip. The costs are compared with:
-- exhaustive answers, on up to 9 jobs of any shape, and 10 with series-parallel precedence;
+**Only tested:** that such a plan really has the fewest late jobs or the least weighted delay, and that each shape gets its exact method. That includes `:common_due`'s table, setting jobs aside and putting them back, and which choices the search may skip. It also includes that every fixed job is found, that the rest is solved as it would be alone from when the first jobs end, and the single pass that takes out many rounds of last jobs. The costs are compared with:
+- exhaustive answers, on up to 9 jobs of any shape, 10 with series-parallel precedence, and 13 with jobs that have to be first or last;
 - exact answers on 30 to 100 jobs that form three linked chains, or are copies of four kinds;
-- each other, for the search, the assignment and the decomposition, on 30 unlinked jobs of one duration or one weight.
+- each other, for the search, the assignment, the decomposition and `:common_due`, on 30 unlinked jobs of one duration, one weight or one due time.
 
 ### The budget
 **Proved:**
 - `solve` starts with just the budget that you gave. No method makes or copies one, or ends with more steps than it got.
 - A share that's lent can pay for just what was lent, and the lender loses just what was spent. That's for one payment, and a share of a share is only tested.
-- Each budgeted method pays for the main work of its inner loop: the assignment for each price, the decomposition for each comparison of a job with a part's longest, the exhaustive search for each choice and each link that its bound follows, and the local search for each price of a move and each fresh start.
+- Each budgeted method pays for the main work of its inner loop: the assignment for each price, the decomposition for each comparison of a job with a part's longest, `:common_due` for each cell of its tables, the exhaustive search for each choice and each link that its bound follows, and the local search for each price of a move and each fresh start.
+- `:common_due` spends nothing unless it gives an answer, so the search then has all the steps that it had. It starts no table whose size, as it reckons it, is over its limit.
 
-**Only tested:** that the work around those loops stays in proportion, so that `solve` stops soon after the budget is spent. test/scale.stet runs 100,000 jobs and prints the times, but sets no limit on them.
+**Only tested:** that the default budget pays for `:common_due` on 100 jobs with durations up to 100, and that the work around those loops stays in proportion, so that `solve` stops soon after the budget is spent. test/scale.stet runs 100,000 jobs and prints the times, but sets no limit on them.

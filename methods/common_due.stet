@@ -72,6 +72,8 @@ fn order_around(problem: Problem, due: Int, pivot: Int, others: [Int]) -> List<I
 
   width = width_of(problem, due)
   var row = Row { shortest: 0, costs: [0] }, next = Row { shortest: 0, costs: [] }
+
+  // A row's late times are consecutive, so no two have the same remainder by the width.
   var is_late = BitSet.new(), total = 0
   for at, task in reverse others {
     invariant Row.cost.calls.size <= 2 * (others.size - at) * width
