@@ -7,29 +7,34 @@ None.
 1. Each of my jobs is in the plan exactly once, and no two overlap.
 2. No job starts before the jobs that it waits for have finished.
 3. The lateness and the cost that I'm told are the true ones for that order.
-4. If my order is called optimal, no other order does better.
+4. If my order is called optimal, no other order that keeps the firm jobs on time does better.
 5. Adding a job at its promised time gets it done by then, and never makes an on-time job late.
 6. No earlier time could have been promised safely.
 7. However hard my problem is, and however large my times are, solving stops at my budget, and I still get a usable order.
+8. A firm job is never late in any plan that I'm given, and I'm told that I'm overbooked only if no order could keep them all.
+9. Planning again keeps every unfinished job exactly once, and starts nothing before now. If it's refused, my plan is unchanged.
 
 ## Other rules
 - Weighted delay is weight times lateness, over the late jobs. Finishing early earns nothing.
 - For late jobs, each counts as one, whatever it weighs.
 - The shapes that get an exact method are those in README.md's table. Lists where shorter jobs are merely never lighter stay with the search.
 - A promise protects the on-time jobs. Keeping it may reorder the plan, and may make a late job later.
-- "Adding a job" is `Plan.add`. Solving afresh may give up a job that was on time.
+- "Adding a job" is `Plan.add`. Solving afresh or planning again may give up a job that was on time, unless it's firm.
 - A job that finishes exactly at its due time is on time.
 - A due time may be negative, and a duration or a weight may be 0. A plan of no jobs costs 0.
 - Names are compared exactly, and naming a predecessor twice is the same as naming it once.
-- `:too_large` goes by what each job would cost if it came last, so a list can be refused though its best order would fit.
+- `:too_large` goes by what each job would cost if it came last, so a list can be refused though its best order would fit. That goes for firm jobs too, and for `replan`, which can so refuse a very heavy job that `add` took.
 - The weight of a job that can't be late in any order makes no difference, as long as it isn't negative.
 - `promise` and `add` refuse the same durations as `:too_large`. They go by what each late job would cost if it came last, so the new job's weight is never the reason.
 - A negative budget is the caller's mistake, and panics. A budget of 0 still gets every method that isn't budgeted, and otherwise a first guess.
-- The assignment and the decomposition get half of the budget. If that isn't enough, the search gets the rest.
-- `:common_due` may use the whole budget, and knows its price before it starts. If the budget can't pay, it spends nothing, and the search gets all of it.
+- The assignment and the decomposition get half of the budget. If that isn't enough, or the decomposition's order has a firm job late, the search gets the rest.
+- `:common_due` may use the whole budget, and knows its price before it starts. If the budget can't pay, it spends nothing, and the search gets all of it. If its order has a firm job late, what it spent is gone.
+- A list with one duration and one due time that no quick rule fits goes to the assignment, and not to `:common_due`.
 - Huge times never take huge memory: a list whose table for `:common_due` would take over 64 MiB is searched, whatever the budget.
 - Jobs that have to be first or last are only taken out if no exact method fits with them in. The rest is then solved as a list of its own, which starts when the first jobs end, and `plan.method` is that list's.
 - A job also counts as having to be first or last if it does once the jobs that cost nothing at the end are set aside.
 - Taking out a last job can let others be set aside, and so leave a new last job. After three such rounds, all that remain are done at once, and `plan.method` is for what's left at the end.
 - A promise reserves nothing until its job is added.
 - If a new job fits between the others as they are, `add` puts it in the last such place. It only reorders them where there's none.
+- `:overbooked` names every firm job that's due by that time, ties included, and none that's only waited for. The names are sorted by their bytes.
+- `replan` lists the unfinished jobs in the plan's order, which settles ties, and solves them afresh. If its budget runs out, the new order can cost more than carrying on with the old one would.
