@@ -4,6 +4,7 @@ pub module
 
 import ./budget { Budget }
 import ./choice
+import ./firm
 import ./input
 import ./method
 import ./plan
@@ -27,7 +28,11 @@ pub const default_budget = 100_000_000
 // as long as a sort don't count against it.
 pub fn solve(jobs: [Job], goal: Goal, budget: Steps = default_budget) -> Plan fails Refusal {
   // A list is only refused for a fault in it. Finding a cycle is left to the graph library.
-  claim if input.is_well_formed(jobs, goal) { succeeds or fails :cycle(_) } else { fails }
+  claim if input.is_well_formed(jobs, goal) {
+    succeeds or fails :cycle(_) | :overbooked(_, _)
+  } else {
+    fails
+  }
 
   claim if succeeds { plan.has_exactly(result.slots, jobs) and result.goal == goal }
   claim if succeeds {
@@ -47,6 +52,7 @@ pub fn solve(jobs: [Job], goal: Goal, budget: Steps = default_budget) -> Plan fa
   claim choice.find_order.calls.size <= 1
 
   whole = Problem(jobs, goal)
+  firm.check_not_overbooked(jobs, whole)
   var steps = Budget(budget)
   found = choice.find_order(whole, edit steps)
   made = plan.make_plan(jobs, found.order.map(task => whole.tasks[task].job), goal, found.method)

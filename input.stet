@@ -10,6 +10,8 @@ pub data Job {
   weight: Int = 1,
   // The names of the jobs that have to finish before this one starts.
   after: List<Text> = [],
+  // A firm job is never late in any plan.
+  firm: Bool = false,
 }
 
 pub type Goal =
@@ -33,6 +35,9 @@ pub type Refusal =
   // The job being added can't be on time without making another late. Holds the earliest due time
   // that would do.
   | too_soon(Int)
+  // No order has every firm job on time. Holds the firm jobs that are due by the earliest time that
+  // can't be met, sorted, and how long they overrun it, with all that they wait for.
+  | overbooked(List<Text>, Int)
 
 Refusal is Shown {
   fn text(self) -> Text {
@@ -44,6 +49,9 @@ Refusal is Shown {
       :cycle(names) => "these jobs wait for each other: {names.join(", ")}"
       :too_large => "the times or weights are too large to add up in 64 bits"
       :too_soon(earliest) => "the new job can't be promised before {earliest}"
+      :overbooked(names, short_by) => {
+        "these firm jobs, with all that they wait for, overrun by {short_by}: {names.join(", ")}"
+      }
     }
   }
 }

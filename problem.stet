@@ -3,7 +3,7 @@ import graph
 import ./input { Goal, Job, Refusal, delay_at, has_valid_names, has_valid_numbers, is_well_formed }
 
 // A job's numbers, and its position in the caller's list.
-pub data Task { job: Int, duration: Int, due: Int, weight: Int }
+pub data Task { job: Int, duration: Int, due: Int, weight: Int, firm: Bool }
 
 // The task as part of work that's all done by `end`. If it's due no sooner, it can't be late.
 fn Task.ending_by(self, end: Int) -> Task {
@@ -43,7 +43,8 @@ pub fn Problem.new(jobs: [Job], goal: Goal) -> Problem {
   }
 
   tasks = List.filled_by(jobs.size, at => {
-    Task { job: at, duration: jobs[at].duration, due: jobs[at].due, weight: jobs[at].weight }
+    job = jobs[at]
+    Task { job: at, duration: job.duration, due: job.due, weight: job.weight, firm: job.firm }
   })
 
   renumbered(goal, tasks, predecessors, order.map(at => Int(at)))
@@ -222,6 +223,8 @@ pub fn Problem.part(self, members: [Int], start: Int) -> Problem {
 }
 
 pub fn Problem.has_precedence(self) -> Bool { @predecessors.any(earlier => not earlier.is_empty()) }
+
+pub fn Problem.has_firm(self) -> Bool { @tasks.any(task => task.firm) }
 
 // Whether `later` waits directly for `earlier`.
 pub fn Problem.is_linked(self, earlier: Int, later: Int) -> Bool {

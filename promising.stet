@@ -101,6 +101,7 @@ fn with_new_job(slots: [Slot], duration: Int, after: [Text]) -> Problem {
     duration: durations[at],
     due: 0,
     weight: 0,
+    firm: false,
   })
 
   prove tasks.sum(task => task.duration) == end_of(slots) + duration by {

@@ -34,6 +34,20 @@ pub fn hundred_jobs(due: fn(Int) -> Int, weight: fn(Int) -> Int) -> List<Job> {
 
 pub fn hundred_due_together() -> List<Job> { hundred_jobs(_ => 2500, i => i % 7 + 1) }
 
+pub fn print_shop() -> List<Job> {
+  [
+    job("banner", 50, 60),
+    job("flyers", 20, 40),
+    job("thesis", 30, 75),
+    job("binding", 15, 70, 5, ["thesis"]),
+    job("menus", 25, 95, 2),
+  ]
+}
+
+pub fn with_firm(jobs: [Job], names: [Text]) -> List<Job> {
+  jobs.map(j => Job { ..j, firm: j.firm or names.has(j.name) })
+}
+
 // Puts a job in front, for all the others to wait for.
 pub fn after_setup(setup: Job, jobs: [Job]) -> List<Job> {
   [setup] + jobs.map(j => if j.after.is_empty() { Job { ..j, after: [setup.name] } } else { j })
@@ -63,8 +77,15 @@ fn can_follow(jobs: [Job], done: Int, at: Int) -> Bool {
   })
 }
 
-// The least cost of any order, from the least cost of doing each set of jobs first.
+// The least cost of any order that has the firm jobs on time.
 pub fn least_cost(jobs: [Job], goal: Goal) -> Int {
+  try_every_order(jobs, goal) else panic("the jobs have no cycle, and aren't overbooked")
+}
+
+pub fn can_keep_firm(jobs: [Job]) -> Bool { try_every_order(jobs, :late_jobs) is not none }
+
+// Works from the least cost of doing each set of jobs first.
+fn try_every_order(jobs: [Job], goal: Goal) -> Int? {
   if jobs.is_empty() { return 0 }
   var best = List<Int?>.filled(1 << jobs.size, none)
   best[0] = if goal is :worst_lateness { Int.min_value() } else { 0 }
@@ -73,13 +94,31 @@ pub fn least_cost(jobs: [Job], goal: Goal) -> Int {
     now = time_for(jobs, done)
     for at, next in jobs {
       if not can_follow(jobs, done, at) { continue }
-      cost = cost_with(so_far, next, now, goal)
+      cost = cost_with(so_far, next, now, goal) else continue
       larger = done | (1 << at)
       best[larger] = min(best[larger] else cost, cost)
     }
   }
 
-  best[best.size - 1] else panic("the jobs have no cycle")
+  best[best.size - 1]
+}
+
+// The firm jobs that are due by the earliest time that can't be met, and how long they overrun it.
+pub fn overbooking(jobs: [Job]) -> (List<Text>, Int)? {
+  for time in jobs.filter(j => j.firm).map(j => j.due).sorted() {
+    names = jobs.filter(j => j.firm and j.due <= time).map(j => j.name)
+    var needed = Set.of(names)
+    for _ in jobs {
+      for j in jobs {
+        if needed.has(j.name) { needed.extend(j.after) }
+      }
+    }
+
+    work = jobs.filter(j => needed.has(j.name)).sum(j => j.duration)
+    if work > time { return (names.sorted(), work - time) }
+  }
+
+  none
 }
 
 // The same for long lists, whose jobs are in a few lanes that each keep their order. A job may also
@@ -106,7 +145,7 @@ pub fn least_cost_in_lanes(lanes: [List<Job>], goal: Goal) -> Int {
     for lane, at in done {
       next = lanes[lane].get(at) else continue
       if needs[lane][at].any(((other, needed)) => done[other] <= needed) { continue }
-      cost = cost_with(so_far, next, now, goal)
+      cost = cost_with(so_far, next, now, goal) else continue
       larger = state + strides[lane]
       best[larger] = min(best[larger] else cost, cost)
     }
@@ -115,8 +154,10 @@ pub fn least_cost_in_lanes(lanes: [List<Job>], goal: Goal) -> Int {
   best[best.size - 1] else panic("the jobs have no cycle")
 }
 
-fn cost_with(so_far: Int, next: Job, start: Int, goal: Goal) -> Int {
+// Returns none if the job is firm and would be late.
+fn cost_with(so_far: Int, next: Job, start: Int, goal: Goal) -> Int? {
   lateness = start + next.duration - next.due
+  if next.firm and lateness > 0 { return none }
   match goal {
     :late_jobs => if lateness > 0 { so_far + 1 } else { so_far }
     :worst_lateness => max(so_far, lateness)

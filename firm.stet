@@ -1,0 +1,41 @@
+// Works out what firm due times ask of the other tasks, and whether they can all be kept.
+import ./input { Job, Refusal }
+import ./problem { Problem }
+
+const no_deadline = Int.max_value()
+
+// Refuses the jobs if no order has all the firm ones on time.
+pub fn check_not_overbooked(jobs: [Job], problem: Problem) {
+  if not problem.has_firm() { return }
+  deadlines = needed_by(problem)
+  missed = first_missed(problem, deadlines) else return
+  needed = problem.all_except([]).filter(task => deadlines[task] <= missed)
+  promised = problem.tasks.filter(task => task.firm and task.due <= missed)
+  fail Refusal.overbooked(
+    promised.map(task => jobs[task.job].name).sorted(),
+    needed.sum(task => problem.tasks[task].duration) - missed,
+  )
+}
+
+// Returns, for each task, the earliest firm due time of it and of all that wait for it.
+pub fn needed_by(problem: Problem) -> List<Int> {
+  var deadlines = List.filled(problem.tasks.size, no_deadline)
+  for task in reverse 0..problem.tasks.size {
+    var deadline = if problem.tasks[task].firm { problem.tasks[task].due } else { no_deadline }
+    for next in problem.successors[task] { deadline = min(deadline, deadlines[next]) }
+    deadlines[task] = deadline
+  }
+
+  deadlines
+}
+
+// Returns the earliest deadline by which the tasks that are needed by then can't be finished.
+fn first_missed(problem: Problem, deadlines: [Int]) -> Int? {
+  var now = 0
+  for task in problem.order_by(each => deadlines[each]) {
+    now += problem.tasks[task].duration
+    if now > deadlines[task] { return deadlines[task] }
+  }
+
+  none
+}
