@@ -1,13 +1,42 @@
 // The exact rule for worst lateness, with any precedence (Jackson 1955, Lawler 1973).
+import ../firm
 import ../problem { Problem }
 
-// Returns the tasks by their tightened due times. If any order has no late task, this one has none.
+// Returns the tasks by their tightened due times, as far as the firm ones allow. If any order has
+// no late task, this one has none.
 pub fn earliest_due_first(problem: Problem) -> List<Int> {
   claim is_by_due_time(problem, result)
 
   dues = tightened_dues(problem)
+  if problem.has_firm() {
+    return within_deadlines(problem, dues, firm.needed_by(problem))
+  }
+
   problem.order_by(task => dues[task])
 }
+
+// Keeps putting last the task that's due latest, of those that meet their deadlines there. Neither
+// time is later for a task than for those that wait for it, so this keeps the precedence.
+fn within_deadlines(problem: Problem, dues: [Int], deadlines: [Int]) -> List<Int> {
+  var too_late = problem.order_by(task => deadlines[task]), on_time = Heap<(Int, Int)>()
+  var tail = List<Int>(), now = problem.end
+  while tail.size < problem.tasks.size {
+    if too_late.last() is some(task) and deadlines[task] >= now {
+      on_time.push((dues[task], task), is_later)
+      too_late.pop()
+      continue
+    }
+
+    (_, last) = on_time.pop(is_later) else panic("an overbooked list is refused")
+    tail.push(last)
+    now -= problem.tasks[last].duration
+  }
+
+  tail.reverse()
+  tail
+}
+
+fn is_later(a: (Int, Int), b: (Int, Int)) -> Bool { a > b }
 
 // Tightens each task's due time so that there's still time for the tasks that wait for it.
 fn tightened_dues(problem: Problem) -> List<Int> {

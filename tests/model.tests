@@ -48,6 +48,22 @@ pub fn with_firm(jobs: [Job], names: [Text]) -> List<Job> {
   jobs.map(j => Job { ..j, firm: j.firm or names.has(j.name) })
 }
 
+// Makes some jobs firm, without overbooking them. It runs the jobs in a random order, and puts off
+// a firm job's due time if that order needs it.
+pub fn with_promises(edit rng: random.Rng, loose: [Job]) -> List<Job> {
+  firm_chance = F64(rng.between(1, 4)) * 0.15
+  var jobs = copy loose, done = Set<Text>(), now = 0
+  while done.size < jobs.size {
+    edit next = jobs[rng.below(loose.size)]
+    if done.has(next.name) or not next.after.all(name => done.has(name)) { continue }
+    done.add(next.name)
+    now += next.duration
+    if rng.chance(firm_chance) { next = Job { ..next, due: max(next.due, now), firm: true } }
+  }
+
+  jobs
+}
+
 // Puts a job in front, for all the others to wait for.
 pub fn after_setup(setup: Job, jobs: [Job]) -> List<Job> {
   [setup] + jobs.map(j => if j.after.is_empty() { Job { ..j, after: [setup.name] } } else { j })
