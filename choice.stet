@@ -160,16 +160,22 @@ fn budgeted_order(problem: Problem, edit budget: Budget) -> Solution {
     else => false
   }
 
-  // Only the assignment and the decomposition can leave the search less than the whole budget.
+  // Only the assignment, the decomposition and an order that has a firm task late can leave the
+  // search less than the whole budget.
   claim before search.find_order(_, given) {
-    has_slow_method(problem) or given.left == old budget.left
+    has_slow_method(problem)
+      or given.left == old budget.left
+      or any common_due.cheapest_order(_, _) returned some(order) { not problem.allows(order) }
   }
 
-  // This spends nothing unless it can finish, so it needs nothing held back for the search.
+  // This spends nothing unless it can finish, so it needs nothing held back for the search. Tasks
+  // of one duration are left to the assignment, which is exact whatever is firm.
   if problem.goal is :weighted_delay
       and not problem.has_precedence()
       and common_due.applies(problem)
-      and common_due.cheapest_order(problem, edit budget) is some(order) {
+      and not assignment.applies(problem)
+      and common_due.cheapest_order(problem, edit budget) is some(order)
+      and problem.allows(order) {
     return Solution { order, method: :common_due }
   }
 
@@ -178,8 +184,8 @@ fn budgeted_order(problem: Problem, edit budget: Budget) -> Solution {
   slow else search.find_order(problem, edit budget)
 }
 
-// Precedence only takes orders away. So where a rule ignores it, but the rule's order happens to
-// keep it, that order is still the best.
+// Precedence and firm due times only take orders away. So where a rule ignores them, but the rule's
+// order happens to keep them, that order is still the best.
 fn if_allowed(problem: Problem, order: [Int], method: Method) -> Solution? {
   if problem.allows(order) { Solution { order, method } } else { none }
 }
@@ -226,7 +232,7 @@ fn slow_exact_method(problem: Problem, edit share: Budget) -> Solution? {
     Solution { order, method: :assignment }
   } else {
     order = try decomposition.cheapest_order(problem, edit share)
-    Solution { order, method: :decomposition }
+    if_allowed(problem, order, :decomposition)
   }
 }
 

@@ -5,6 +5,8 @@ import ./input { Goal, Job, Refusal, delay_at, has_valid_names, has_valid_number
 // A job's numbers, and its position in the caller's list.
 pub data Task { job: Int, duration: Int, due: Int, weight: Int, firm: Bool }
 
+pub fn Task.may_finish_at(self, time: Int) -> Bool { not @firm or time <= @due }
+
 // The task as part of work that's all done by `end`. If it's due no sooner, it can't be late.
 fn Task.ending_by(self, end: Int) -> Task {
   Task { ..self, weight: if @due < end { @weight } else { 0 } }
@@ -232,10 +234,12 @@ pub fn Problem.is_linked(self, earlier: Int, later: Int) -> Bool {
   waiting.get(waiting.partition_point(task => task < later)) == later
 }
 
-// Whether an order of all the tasks has each one after its predecessors.
+// Whether an order of all the tasks has each one after its predecessors, and the firm ones on time.
 pub fn Problem.allows(self, order: [Int]) -> Bool {
-  var is_done = List.filled(@tasks.size, false)
+  var is_done = List.filled(@tasks.size, false), now = 0
   for task in order {
+    now += @tasks[task].duration
+    if not @tasks[task].may_finish_at(now) { return false }
     if not @predecessors[task].all(earlier => is_done[earlier]) { return false }
     is_done[task] = true
   }
@@ -253,12 +257,11 @@ pub fn Problem.penalty(self, task: Int, finish: Int) -> Int {
   }
 }
 
-// Returns the last time at which each task can finish at no cost.
+// Returns the last time at which each task can finish at no cost, and on time if it's firm.
 pub fn Problem.free_until(self) -> List<Int> {
-  List.filled_by(@tasks.size, task => if @penalty(task, @end) == 0 {
-    @end
-  } else {
-    @tasks[task].due
+  List.filled_by(@tasks.size, task => {
+    is_free_last = @penalty(task, @end) == 0 and @tasks[task].may_finish_at(@end)
+    if is_free_last { @end } else { @tasks[task].due }
   })
 }
 

@@ -1,5 +1,6 @@
 // The exact method for tasks of one duration, without precedence. Each position in the order then
-// has a fixed finish time, so the best order is the cheapest assignment of tasks to positions.
+// has a fixed finish time, so the best order is the cheapest assignment of tasks to positions. A
+// firm task is never offered a position where it would be late.
 //
 // graph.min_cost_assignment would need a table of n² costs of 32 bits, and can't stop at a budget.
 import ../budget { Budget }
@@ -32,7 +33,8 @@ pub fn cheapest_order(problem: Problem, edit budget: Budget) -> List<Int>? {
 // the position that the task holds. That's what makes the matching a cheapest one.
 type Matching { holders: List<Int?>, task_prices: List<i128>, position_prices: List<i128> }
 
-// Places one more task, by the cheapest chain of moves that ends at a free position.
+// Places one more task, by the cheapest chain of moves that ends at a free position. There is one,
+// since the list isn't overbooked.
 fn Matching.place(edit self, problem: Problem, newcomer: Int, edit budget: Budget) -> Bool {
   claim Problem.penalty.calls.size <= old budget.left - budget.left
 
@@ -46,9 +48,10 @@ fn Matching.place(edit self, problem: Problem, newcomer: Int, edit budget: Budge
     var nearest = 0, least = i128.max_value()
     for position in 0..count {
       if is_reached[position] { continue }
-      penalty = problem.penalty(mover, (position + 1) * duration)
+      finish = (position + 1) * duration
+      penalty = problem.penalty(mover, finish)
       through = distance + penalty - @task_prices[mover] - @position_prices[position]
-      if through < distances[position] {
+      if through < distances[position] and problem.tasks[mover].may_finish_at(finish) {
         distances[position] = through
         came_from[position] = vacated
       }

@@ -1,7 +1,10 @@
 // Each goal is minimized over just the orders that have every firm job on time.
 import deadlines { Goal, Job, solve }
 import random
-import ./model { hundred_jobs, job, least_cost, print_shop, random_jobs, with_firm, with_promises }
+import ./model {
+  after_setup, before_shipping, hundred_jobs, job, least_cost, print_shop, random_jobs, with_firm,
+  with_promises,
+}
 
 fn hundred_loose() -> List<Job> { hundred_jobs(i => 1000 + 53 * i % 2000, _ => 1) }
 
@@ -33,5 +36,73 @@ test "worst lateness is exact whatever is firm" (seed: Int) {
     plan = solve(jobs, :worst_lateness, budget: 0)
     expect plan.method == :earliest_due_first and plan.cost == least_cost(jobs, :worst_lateness)
     expect not plan.slots.any(slot => slot.job.firm and slot.is_late())
+  }
+}
+
+test "several jobs are given up to make room for a firm one" {
+  jobs = with_firm([job("long", 5, 6), job("a", 2, 4), job("b", 2, 5), job("c", 1, 5)], ["long"])
+  plan = solve(jobs, :late_jobs, budget: 0)
+  expect plan.order() == ["c", "long", "a", "b"] and plan.method == :moore_hodgson
+}
+
+test "late jobs need no budget for 100 jobs with 20 firm, even after a warm-up" {
+  jobs = every_fifth_firm(hundred_loose())
+  for list in [jobs, after_setup(job("warm-up", 15, 1_000_000), jobs)] {
+    plan = solve(list, :late_jobs, budget: 0)
+    expect plan.cost == 25 and plan.method == :moore_hodgson
+  }
+
+  expect solve(hundred_loose(), :late_jobs, budget: 0).cost == 24
+}
+
+test "100 jobs of one duration with 20 firm are assigned" {
+  loose =
+    hundred_jobs(i => 1000 + 53 * i % 2000, i => i % 7 + 1).map(j => Job { ..j, duration: 50 })
+  plan = solve(every_fifth_firm(loose), :weighted_delay)
+  expect plan.cost == 153_215 and plan.method == :assignment
+  expect solve(loose, :weighted_delay).cost == 135_504
+}
+
+// Sometimes adds a job that has to be first, and one that has to be last.
+fn with_some_ends(edit rng: random.Rng, rest: [Job]) -> List<Job> {
+  var jobs = copy rest
+  if rng.chance(0.4) {
+    jobs = after_setup(job("setup", rng.below(9), rng.below(20)), jobs)
+  }
+
+  if rng.chance(0.4) {
+    jobs = before_shipping(jobs, job("ship", rng.below(9), rng.below(60)))
+  }
+
+  jobs
+}
+
+test "late jobs without precedence are exact whatever is firm, also between fixed jobs" (
+  seed: Int,
+) {
+  var rng = random.new(seed)
+  for round in 0..20 {
+    rest = random_jobs(edit rng, round % 8)
+    loose = with_some_ends(edit rng, rest)
+    jobs = with_promises(edit rng, loose)
+    plan = solve(jobs, :late_jobs, budget: 0)
+    expect plan.method is :moore_hodgson | :earliest_due_first | :only_order
+    expect plan.cost == least_cost(jobs, :late_jobs)
+  }
+}
+
+test "one duration is exact whatever is firm, also between fixed jobs" (seed: Int) {
+  var rng = random.new(seed)
+  for round in 0..20 {
+    duration = rng.below(12)
+    rest = random_jobs(edit rng, round % 8).map(j => {
+      Job { ..j, duration, due: if round % 3 == 0 { 2 * duration } else { j.due } }
+    })
+
+    loose = with_some_ends(edit rng, rest)
+    jobs = with_promises(edit rng, loose)
+    plan = solve(jobs, :weighted_delay)
+    expect plan.is_optimal() and plan.method != :finished_search
+    expect plan.cost == least_cost(jobs, :weighted_delay)
   }
 }
