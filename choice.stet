@@ -25,13 +25,13 @@ pub fn find_order(problem: Problem, edit budget: Budget) -> Solution {
   claim if problem.goal is :worst_lateness {
     result.method is :earliest_due_first
       and due_order.is_by_due_time(problem, result.order)
-      and result.order == due_order.earliest_due_first(problem)
+      and result.order == due_order.keeping_firm(problem)
   } else {
     any order_list(asked, _, _) returned found { asked == problem and found == result }
   }
 
   if problem.goal is :worst_lateness {
-    return Solution { order: due_order.earliest_due_first(problem), method: :earliest_due_first }
+    return Solution { order: due_order.keeping_firm(problem), method: :earliest_due_first }
   }
 
   order_list(problem, 0, edit budget)
@@ -44,7 +44,8 @@ fn order_list(problem: Problem, round: Int, edit budget: Budget) -> Solution {
 
   // A list that's all on time goes by due time. Any other gets its method's name from its core, or
   // from the rest between its fixed tasks.
-  claim if problem.cost(due_order.earliest_due_first(problem)) == 0 {
+  claim if problem.cost(due_order.earliest_due_first(problem)) == 0
+      and problem.allows(due_order.earliest_due_first(problem)) {
     result.method is :earliest_due_first and result.order == due_order.earliest_due_first(problem)
   } else {
     (any quick_rule(core) returned some(found) {
@@ -58,8 +59,9 @@ fn order_list(problem: Problem, round: Int, edit budget: Budget) -> Solution {
       }
   }
 
+  // A firm task that weighs nothing can be late at no cost.
   by_due = due_order.earliest_due_first(problem)
-  if problem.cost(by_due) == 0 {
+  if problem.cost(by_due) == 0 and problem.allows(by_due) {
     return Solution { order: by_due, method: :earliest_due_first }
   }
 

@@ -2,7 +2,7 @@ import random
 import ./deadlines { solve }
 import ./input { Goal, Job }
 import /tests/model {
-  after_setup, before_shipping, hundred_due_together, job, least_cost, random_jobs,
+  after_setup, before_shipping, hundred_due_together, job, least_cost, shaped_jobs,
 }
 
 test "one due time that the budget can't pay for is searched with the whole budget" {
@@ -14,19 +14,6 @@ test "one due time that the budget can't pay for is searched with the whole budg
   var budget = Budget(steps), alone = Budget(steps)
   expect find_order(problem, edit budget) == search.find_order(problem, edit alone)
   expect budget.left == alone.left
-}
-
-// Draws a list that often has one of the shapes with an exact method.
-fn shaped_jobs(edit rng: random.Rng, count: Int) -> List<Job> {
-  jobs = random_jobs(edit rng, count, if rng.chance(0.6) { 0.0 } else { 0.25 })
-  shape = rng.below(5)
-  jobs.map(j => match shape {
-    0 => Job { ..j, due: jobs[0].due }
-    1 => Job { ..j, duration: 3 }
-    2 => Job { ..j, weight: 2 }
-    3 => Job { ..j, due: 0 }
-    else => j
-  })
 }
 
 // A rest with a single start or a single end has a fixed job of its own.

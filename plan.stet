@@ -26,6 +26,7 @@ pub type Plan {
   claim has_true_times(@slots) and never_overlap(@slots) and has_no_negatives(@slots)
   claim has_unique_names(@slots) and waits_for_predecessors(@slots)
   claim is_cost_of(@cost, @slots, @goal)
+  claim has_firm_on_time(@slots)
 
 // Whether it's known that no order costs less.
 pub fn Plan.is_optimal(self) -> Bool {
@@ -113,6 +114,7 @@ pub fn make_plan(jobs: [Job], order: [Int], goal: Goal, method: Method) -> Plan 
   slots = lay_out(jobs, order)
   check_has_every_job(jobs, order)
   check_precedence(slots)
+  if slots.any(slot => slot.job.firm and slot.is_late()) { panic("firm jobs are on time") }
   Plan { cost: cost_of(slots, goal), slots, goal, method }
 }
 
@@ -199,6 +201,12 @@ pub spec fn is_layout(slots: [Slot], jobs: [Job], order: [Int]) -> Bool {
 
 spec fn is_on_time(slots: [Slot], job: Job) -> Bool {
   any slot in slots { slot.job == job and slot.finish <= job.due }
+}
+
+spec fn has_firm_on_time(slots: [Slot]) -> Bool {
+  every slot in slots {
+    if slot.job.firm { slot.finish <= slot.job.due }
+  }
 }
 
 // The first job starts at 0 and each other one as the last ends, and each gets its whole duration.

@@ -30,8 +30,13 @@ test "a plan of no jobs costs nothing" {
 }
 
 test "a wrong order never becomes a plan" {
-  sim.allow_panics(3)
+  sim.allow_panics(4)
   expect tasks.isolated(() => plan_of([1, 0, 2]).cost) fails tasks.StopReport { .. }
   expect tasks.isolated(() => plan_of([0, 1]).cost) fails tasks.StopReport { .. }
   expect tasks.isolated(() => plan_of([0, 1, 1]).cost) fails tasks.StopReport { .. }
+
+  all_firm = booklet.map(job => Job { ..job, firm: true })
+  expect tasks.isolated(() => {
+    make_plan(all_firm, [0, 1, 2], :late_jobs, :unfinished_search).cost
+  }) fails tasks.StopReport { .. }
 }

@@ -46,7 +46,7 @@ fn first_guess(problem: Problem) -> List<Int> {
     guides.push(ratio.densest_first(problem))
   }
 
-  var best = due_order.earliest_due_first(problem)
+  var best = due_order.keeping_firm(problem)
   for guide in guides {
     guess = backward.guess_from_end(problem, guide)
     if problem.cost(guess) < problem.cost(best) { best = guess }

@@ -1,7 +1,7 @@
 // Lists of 30 to 100 jobs that are called optimal, in shapes whose least cost can still be known.
 import random
 import ./deadlines { Goal, Job, Method, solve }
-import /tests/model { job, least_cost, least_cost_in_lanes }
+import /tests/model { job, least_cost, least_cost_in_lanes, with_promises }
 
 // Some of these lists need more than the default budget.
 const ample = 1_000_000_000
@@ -77,6 +77,15 @@ test "long linked chains get the least cost" {
   var rng = random.new(count * 10 + each(0..4))
   lanes = chains(edit rng, count)
   expect_least(edit rng, lanes, each(Goal.all))
+}
+
+test "long linked chains with firm jobs get the least cost" {
+  set_time_limit(120s)
+  count = each(30, 45, 65)
+  var rng = random.new(count * 10 + each(0..3))
+  loose = chains(edit rng, count)
+  promised = Map.of(with_promises(edit rng, loose.flat_map(lane => lane)), j => (j.name, j))
+  expect_least(edit rng, loose.map(lane => lane.map(j => promised[j.name])), each(Goal.all))
 }
 
 test "many jobs of a few kinds get the least cost" {

@@ -21,7 +21,8 @@ pub fn fill_from_end(problem: Problem, deadlines: [Int]) -> List<Int> {
 }
 
 // Returns a guess at a good order. Where no task can go last for free, it gives up the one that's
-// latest in `guide`, which is an order of all the tasks that needn't keep their precedence.
+// latest in `guide`, which is an order of all the tasks that needn't keep their precedence. It
+// never gives up a firm task, and never has to unless the list is overbooked.
 pub fn guess_from_end(problem: Problem, guide: [Int]) -> List<Int> {
   claim is_tail(problem, result)
 
@@ -71,7 +72,10 @@ fn fill(problem: Problem, deadlines: [Int], ranks: [Int]?) -> List<Int> {
 
     if released.pop() is some(task) {
       by_deadline.push(task, deadlines, now)
-      if ranks is some(rank_of) { by_rank.push((rank_of[task], task), (a, b) => a > b) }
+      if ranks is some(rank_of) and not problem.tasks[task].firm {
+        by_rank.push((rank_of[task], task), (a, b) => a > b)
+      }
+
       continue
     }
 

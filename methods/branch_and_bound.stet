@@ -99,7 +99,7 @@ fn Search.run(edit self, problem: Problem, edit budget: Budget) -> Bool {
     invariant count * (Search.gains_by_waiting.calls.size + 2 * Search.place.calls.size)
       <= old budget.left - budget.left
 
-    at = @next_ready(choices) else {
+    at = @next_ready(problem, choices) else {
       if not @tail.is_empty() { @take_back(problem) }
       continue
     }
@@ -120,16 +120,21 @@ fn Search.run(edit self, problem: Problem, edit budget: Budget) -> Bool {
   true
 }
 
-fn Search.is_ready(self, task: Int) -> Bool { @waited_for_by[task] == 0 and @unplaced.has(task) }
+// Whether a task can go just before the tail. That only moves the others earlier, so it never
+// leaves them overbooked.
+fn Search.is_ready(self, problem: Problem, task: Int) -> Bool {
+  @waited_for_by[task] == 0 and @unplaced.has(task) and problem.tasks[task].may_finish_at(@now)
+}
 
-fn Search.next_ready(self, choices: Choices) -> Int? {
-  choices.next + try @candidates[choices.next..choices.end].find_where(task => @is_ready(task))
+fn Search.next_ready(self, problem: Problem, choices: Choices) -> Int? {
+  choices.next
+    + try @candidates[choices.next..choices.end].find_where(task => @is_ready(problem, task))
 }
 
 // A task that costs no more here than anywhere else is the only choice that has to be tried.
 fn Search.choices(self, problem: Problem) -> Choices {
   forced = @candidates.find_where(task => {
-    @is_ready(task)
+    @is_ready(problem, task)
       and (problem.penalty(task, @now) == 0
         or (problem.goal is :late_jobs and @limits.is_doomed[task]))
   })
@@ -146,6 +151,7 @@ fn Search.gains_by_waiting(self, problem: Problem, task: Int) -> Bool {
   for passed in reverse @tail {
     if problem.is_linked(task, passed) { return false }
     finish += problem.tasks[passed].duration
+    if not problem.tasks[task].may_finish_at(finish) { return false }
     saved += problem.penalty(passed, finish) - problem.penalty(passed, finish - duration)
     if problem.penalty(task, finish) - cost_here < saved { return true }
   }
@@ -160,7 +166,7 @@ fn Search.has_better_rival(self, problem: Problem, task: Int) -> Bool {
   a = problem.tasks[task]
   @candidates.any(rival => {
     b = problem.tasks[rival]
-    @is_ready(rival)
+    @is_ready(problem, rival)
       and (a.duration, task) < (b.duration, rival)
       and if problem.goal is :late_jobs {
         // Both would be late here, and this one is on time in any place where its rival is.

@@ -1,5 +1,6 @@
 import random
-import /tests/model { least_cost, random_jobs }
+import ../firm
+import /tests/model { least_cost, random_jobs, with_promises }
 
 // Through `solve`, the local search has usually found the best order already, and would hide a
 // choice that was wrongly skipped. So this starts from the jobs' own order.
@@ -43,4 +44,21 @@ test "a search that's one step short of finishing isn't called optimal" (
   var enough = Budget(needed), short = Budget(needed - 1)
   expect find_order(problem, start, edit enough) == found and enough.left == 0
   expect find_order(problem, start, edit short).method == :unfinished_search
+}
+
+test "from a poor start, it finishes with the least cost that firm jobs allow" (
+  seed: Int,
+  is_count: Bool,
+) {
+  var rng = random.new(seed)
+  for round in 0..20 {
+    loose = random_jobs(edit rng, round % 10, F64(round % 3) * 0.15)
+    jobs = with_promises(edit rng, loose)
+    problem = Problem(jobs, if is_count { :late_jobs } else { :weighted_delay })
+    deadlines = firm.needed_by(problem)
+    var budget = Budget(10_000_000)
+    found = find_order(problem, problem.order_by(task => deadlines[task]), edit budget)
+    expect found.method == :finished_search and problem.allows(found.order)
+    expect problem.cost(found.order) == least_cost(jobs, problem.goal)
+  }
 }

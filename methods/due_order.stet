@@ -2,17 +2,18 @@
 import ../firm
 import ../problem { Problem }
 
-// Returns the tasks by their tightened due times, as far as the firm ones allow. If any order has
-// no late task, this one has none.
+// Returns the tasks by their tightened due times. If any order has no late task, this one has none.
 pub fn earliest_due_first(problem: Problem) -> List<Int> {
   claim is_by_due_time(problem, result)
 
   dues = tightened_dues(problem)
-  if problem.has_firm() {
-    return within_deadlines(problem, dues, firm.needed_by(problem))
-  }
-
   problem.order_by(task => dues[task])
+}
+
+// The same, but with tasks moved ahead as far as it takes to have the firm ones on time.
+pub fn keeping_firm(problem: Problem) -> List<Int> {
+  if not problem.has_firm() { return earliest_due_first(problem) }
+  within_deadlines(problem, tightened_dues(problem), firm.needed_by(problem))
 }
 
 // Keeps putting last the task that's due latest, of those that meet their deadlines there. Neither

@@ -81,7 +81,7 @@ fn Line.shake(edit self, problem: Problem, reach: Int, edit rng: random.Rng, edi
 }
 
 // Slides a task later (1) or earlier (-1), and returns the cheapest place to stop. The farthest
-// place wins a tie.
+// place wins a tie. It stops short of making a firm task late.
 fn Line.best_move(
   edit self,
   problem: Problem,
@@ -101,6 +101,7 @@ fn Line.best_move(
   room = if direction == 1 { @order.size - 1 - from } else { from }
   var convoy = List<Int>(), convoy_duration = 0, cost_before = 0, passed_change = 0
   var best_to: Int? = none, best_change = Int.max_value(), best_size = 0
+  var slack = Int.max_value()  // How much later the convoy's firm tasks could finish.
   for distance in 0..=min(room, reach) {
     invariant distance == 0 or convoy.size > 0
     invariant Problem.penalty.calls.size <= 3 * (old budget.left - budget.left)
@@ -114,11 +115,15 @@ fn Line.best_move(
       convoy.push(at)
       convoy_duration += problem.tasks[task].duration
       cost_before += penalty
+      if problem.tasks[task].firm { slack = min(slack, problem.tasks[task].due - @finishes[at]) }
       continue
     }
 
     if not budget.spend(convoy.size) { break }
-    passed_change += problem.penalty(task, @finishes[at] - direction * convoy_duration) - penalty
+    finish = @finishes[at] - direction * convoy_duration
+    if direction == 1 { slack -= problem.tasks[task].duration }
+    if slack < 0 or not problem.tasks[task].may_finish_at(finish) { break }
+    passed_change += problem.penalty(task, finish) - penalty
     change = passed_change + (@convoy_cost(problem, convoy, at) - cost_before)
     if change <= best_change or is_farthest_best {
       (best_to, best_change, best_size) = (at, change, convoy.size)

@@ -1,4 +1,5 @@
-import /tests/model { job, least_cost, random_jobs }
+import /tests/model { job, least_cost, random_jobs, with_promises }
+import ./due_order
 
 test "moves keep the precedence, the times and the cost true" (seed: Int, is_count: Bool) {
   var rng = random.new(seed), budget = Budget(1_000_000)
@@ -10,6 +11,18 @@ test "moves keep the precedence, the times and the cost true" (seed: Int, is_cou
     expect problem.allows(line.order) and line.order.sorted() == problem.all_except([])
     expect line.cost == problem.cost(line.order)
       and line.finishes == Line(problem, line.order).finishes
+  }
+}
+
+test "no move makes a firm job late" (seed: Int, is_count: Bool) {
+  var rng = random.new(seed), budget = Budget(1_000_000)
+  loose = random_jobs(edit rng, 20, 0.1)
+  problem =
+    Problem(with_promises(edit rng, loose), if is_count { :late_jobs } else { :weighted_delay })
+  var line = Line(problem, due_order.keeping_firm(problem))
+  for _ in 0..100 {
+    line.shake(problem, 20, edit rng, edit budget)
+    expect problem.allows(line.order) and line.cost == problem.cost(line.order)
   }
 }
 

@@ -2,8 +2,8 @@
 import deadlines { Goal, Job, solve }
 import random
 import ./model {
-  after_setup, before_shipping, hundred_jobs, job, least_cost, print_shop, random_jobs, with_firm,
-  with_promises,
+  after_setup, before_shipping, hundred_jobs, job, least_cost, print_shop, random_jobs, shaped_jobs,
+  with_firm, with_promises,
 }
 
 fn hundred_loose() -> List<Job> { hundred_jobs(i => 1000 + 53 * i % 2000, _ => 1) }
@@ -104,5 +104,58 @@ test "one duration is exact whatever is firm, also between fixed jobs" (seed: In
     plan = solve(jobs, :weighted_delay)
     expect plan.is_optimal() and plan.method != :finished_search
     expect plan.cost == least_cost(jobs, :weighted_delay)
+  }
+}
+
+test "a firm job is on time though it would cost nothing to be late" {
+  jobs = with_firm([job("free", 3, 4, 0), job("dear", 2, 2, 9)], ["free"])
+  plan = solve(jobs, :weighted_delay)
+  expect plan.order() == ["free", "dear"] and plan.cost == 27 and plan.is_optimal()
+}
+
+test "a list that no exact method fits is searched with its firm jobs on time" {
+  jobs = with_firm(print_shop(), ["banner", "menus"])
+  plan = solve(jobs, :weighted_delay)
+  expect plan.order() == ["banner", "menus", "thesis", "binding", "flyers"]
+  expect plan.cost == 380 and plan.is_optimal()
+  expect solve(jobs, :late_jobs).cost == 3 and solve(jobs, :late_jobs).is_optimal()
+  expect solve(print_shop(), :weighted_delay).cost == 80
+  expect solve(print_shop(), :late_jobs).cost == 1
+}
+
+test "any budget keeps the firm jobs on time, and only the least cost is called optimal" (
+  seed: Int,
+  goal: Goal,
+) {
+  var rng = random.new(seed)
+  for count in 0..10 {
+    loose = shaped_jobs(edit rng, count)
+    jobs = with_promises(edit rng, loose)
+    least = least_cost(jobs, goal)
+    for budget in [0, rng.below(300), rng.below(5000), deadlines.default_budget] {
+      plan = solve(jobs, goal, budget)
+      expect not plan.slots.any(slot => slot.job.firm and slot.is_late())
+      expect plan.cost == least or (plan.cost > least and not plan.is_optimal())
+      expect plan.is_optimal() or budget < deadlines.default_budget
+    }
+  }
+}
+
+test "an exact method still counts if the firm jobs are on time in its order" (
+  seed: Int,
+  goal: Goal,
+) {
+  var rng = random.new(seed)
+  for round in 0..30 {
+    rest = shaped_jobs(edit rng, round % 9)
+    loose = with_some_ends(edit rng, rest)
+    before = solve(loose, goal)
+    if before.method is :finished_search { continue }
+    kept = before.slots.filter(slot => not slot.is_late()).map(slot => slot.job.name)
+    plan = solve(with_firm(loose, rng.sample(kept, rng.between(1, 4))), goal)
+    expect plan.cost == before.cost
+
+    // Firm jobs change Moore and Hodgson's order, which may then keep a precedence that it broke.
+    expect plan.method == before.method or plan.method == :moore_hodgson
   }
 }

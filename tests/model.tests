@@ -27,6 +27,19 @@ pub fn random_jobs(edit rng: random.Rng, count: Int, link_chance: F64 = 0.0) -> 
   jobs
 }
 
+// Draws a list that often has one of the shapes with an exact method.
+pub fn shaped_jobs(edit rng: random.Rng, count: Int) -> List<Job> {
+  jobs = random_jobs(edit rng, count, if rng.chance(0.6) { 0.0 } else { 0.25 })
+  shape = rng.below(5)
+  jobs.map(j => match shape {
+    0 => Job { ..j, due: jobs[0].due }
+    1 => Job { ..j, duration: 3 }
+    2 => Job { ..j, weight: 2 }
+    3 => Job { ..j, due: 0 }
+    else => j
+  })
+}
+
 // The durations are 1 to 100, in a scattered order.
 pub fn hundred_jobs(due: fn(Int) -> Int, weight: fn(Int) -> Int) -> List<Job> {
   List.filled_by(100, at => at + 1).map(i => job("j{i}", 37 * i % 100 + 1, due(i), weight(i)))
