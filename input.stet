@@ -1,6 +1,7 @@
 // What a caller describes: the jobs, what to minimize, and the ways that a list can be wrong.
 
-// Times are whole numbers in any one unit, and the resource is free from time 0.
+// Times are whole numbers in any one unit, and the resource is free from time 0, or from when it's
+// planned again.
 pub data Job {
   name: Text,
   duration: Int,
@@ -57,8 +58,8 @@ Refusal is Shown {
 }
 
 // Whether a list has none of the faults that it can be refused for, apart from a cycle.
-pub spec fn is_well_formed(jobs: [Job], goal: Goal) -> Bool {
-  has_valid_names(jobs) and has_valid_numbers(jobs, goal)
+pub spec fn is_well_formed(jobs: [Job], goal: Goal, start: Int) -> Bool {
+  has_valid_names(jobs) and has_valid_numbers(jobs, goal, start)
 }
 
 pub spec fn has_valid_names(jobs: [Job]) -> Bool {
@@ -70,8 +71,8 @@ pub spec fn has_valid_names(jobs: [Job]) -> Bool {
 }
 
 // The times and the cost have to fit in an Int, even if each job came last.
-pub spec fn has_valid_numbers(jobs: [Job], goal: Goal) -> Bool {
-  end = jobs.sum(job => job.duration)
+pub spec fn has_valid_numbers(jobs: [Job], goal: Goal, start: Int) -> Bool {
+  end = start + jobs.sum(job => job.duration)
   end <= Int.max_value()
     and (every job in jobs {
       job.duration >= 0 and job.weight >= 0 and end - job.due <= Int.max_value()

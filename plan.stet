@@ -18,15 +18,18 @@ pub fn Slot.is_late(self) -> Bool { @finish > @job.due }
 pub type Plan {
   // The jobs, in the order to do them.
   pub readonly slots: List<Slot>,
+  // When the first job starts, or would if there were one.
+  pub readonly start: Int,
   pub readonly goal: Goal,
   // The amount that the goal minimizes. It's 0 if there are no jobs.
   pub readonly cost: Int,
   pub readonly method: Method,
 }
-  claim has_true_times(@slots) and never_overlap(@slots) and has_no_negatives(@slots)
+  claim has_true_times(@slots, @start) and never_overlap(@slots) and has_no_negatives(@slots)
   claim has_unique_names(@slots) and waits_for_predecessors(@slots)
   claim is_cost_of(@cost, @slots, @goal)
   claim has_firm_on_time(@slots)
+  claim @start >= 0
 
 // Whether it's known that no order costs less.
 pub fn Plan.is_optimal(self) -> Bool {
@@ -43,26 +46,27 @@ pub fn Plan.order(self) -> List<Text> { @slots.map(slot => slot.job.name) }
 // promise reserves nothing, so add the job before you ask for the next.
 pub fn Plan.promise(self, duration: Int, after: [Text] = []) -> Int fails Refusal {
   claim never panics
-  claim succeeds == is_valid_request(@slots, @goal, duration, after)
+  claim succeeds == is_valid_request(@slots, @start, @goal, duration, after)
 
   // That time is safe, and so is every later one, and no earlier one.
   claim if succeeds {
     every due: Int {
-      can_finish_by(@slots, duration, after, due) == (due >= result)
+      can_finish_by(@slots, @start, duration, after, due) == (due >= result)
     }
   }
 
-  promising.earliest_finish(@slots, @goal, duration, after)
+  promising.earliest_finish(@slots, @start, @goal, duration, after)
 }
 
 // Adds a job so that it's on time, and so is every job that was. It may reorder the others, and
 // those that were already late may get later. It fails with :too_soon if the job is due before the
 // time that `promise` gives.
 pub fn Plan.add(edit self, job: Job) fails Refusal {
-  spec is_valid = is_valid_job(old @slots, old @goal, job)
+  spec is_valid = is_valid_job(old @slots, old @start, old @goal, job)
 
   claim never panics
-  claim succeeds == (is_valid and can_finish_by(old @slots, job.duration, job.after, job.due))
+  claim succeeds
+    == (is_valid and can_finish_by(old @slots, old @start, job.duration, job.after, job.due))
   claim if fails and is_valid {
     fails :too_soon(earliest) and earliest == (old self).promise(job.duration, job.after)
   }
@@ -89,43 +93,44 @@ pub fn Plan.add(edit self, job: Job) fails Refusal {
   }
 
   claim if succeeds {
-    @goal == old @goal and @method == :job_added and not @is_optimal()
+    @start == old @start and @goal == old @goal and @method == :job_added and not @is_optimal()
   }
 
   claim if fails { identical(self, old self) }
 
-  order = promising.order_with(@slots, job, @goal)
+  order = promising.order_with(@slots, @start, job, @goal)
   jobs = @slots.map(slot => slot.job) + [job]
-  proof safe_order_fits(@slots, job, @goal, jobs, order)
-  slots = lay_out(jobs, order)
-  proof safe_order_keeps_jobs(@slots, job, jobs, order, slots)
-  proof safe_order_keeps_precedence(@slots, job, @goal, jobs, order, slots)
-  proof safe_cost_fits(@slots, job, @goal, jobs, order, slots)
-  self = Plan { cost: cost_of(slots, @goal), slots, goal: @goal, method: :job_added }
+  proof safe_order_fits(@slots, @start, job, @goal, jobs, order)
+  slots = lay_out(jobs, order, @start)
+  proof safe_order_keeps_jobs(@slots, @start, job, jobs, order, slots)
+  proof safe_order_keeps_precedence(@slots, @start, job, @goal, jobs, order, slots)
+  proof safe_cost_fits(@slots, @start, job, @goal, jobs, order, slots)
+  self = Plan { cost: cost_of(slots, @goal), slots, start: @start, goal: @goal, method: :job_added }
 }
 
 // Makes the plan that runs the jobs in this order, which lists their positions. It panics if the
 // order isn't valid, since that's a bug in the method that proposed it.
-pub fn make_plan(jobs: [Job], order: [Int], goal: Goal, method: Method) -> Plan {
-  proved require every job in jobs { job.duration >= 0 and job.weight >= 0 }
+pub fn make_plan(jobs: [Job], order: [Int], start: Int, goal: Goal, method: Method) -> Plan {
+  proved require start >= 0 and every job in jobs { job.duration >= 0 and job.weight >= 0 }
   claim has_exactly(result.slots, jobs) and result.goal == goal and result.method == method
-  claim is_layout(result.slots, jobs, order)
+  claim result.start == start and is_layout(result.slots, start, jobs, order)
 
-  slots = lay_out(jobs, order)
+  slots = lay_out(jobs, order, start)
   check_has_every_job(jobs, order)
   check_precedence(slots)
   if slots.any(slot => slot.job.firm and slot.is_late()) { panic("firm jobs are on time") }
-  Plan { cost: cost_of(slots, goal), slots, goal, method }
+  Plan { cost: cost_of(slots, goal), slots, start, goal, method }
 }
 
-fn lay_out(jobs: [Job], order: [Int]) -> List<Slot> {
-  proved require every job in jobs { job.duration >= 0 }
-  claim is_layout(result, jobs, order) and never_overlap(result)
+fn lay_out(jobs: [Job], order: [Int], start: Int) -> List<Slot> {
+  proved require start >= 0 and every job in jobs { job.duration >= 0 }
+  claim is_layout(result, start, jobs, order) and never_overlap(result)
 
-  var slots = List<Slot>(), now = 0
+  var slots = List<Slot>(), now = start
   for done, at in order {
-    invariant is_layout(slots, jobs, order[..done]) and now == time_for(jobs, order[..done])
-    invariant now == safety.end_of(slots)
+    invariant is_layout(slots, start, jobs, order[..done])
+      and now == start + time_for(jobs, order[..done])
+    invariant now == safety.end_of(slots, start)
       and now >= 0
       and every slot in slots { slot.finish <= now }
 
@@ -185,17 +190,18 @@ pub spec fn has_exactly(slots: [Slot], jobs: [Job]) -> Bool {
   }
 }
 
-pub spec fn is_schedule(slots: [Slot]) -> Bool {
-  has_true_times(slots)
+pub spec fn is_schedule(slots: [Slot], start: Int) -> Bool {
+  start >= 0
+    and has_true_times(slots, start)
     and never_overlap(slots)
     and has_no_negatives(slots)
     and has_unique_names(slots)
     and waits_for_predecessors(slots)
 }
 
-pub spec fn is_layout(slots: [Slot], jobs: [Job], order: [Int]) -> Bool {
+pub spec fn is_layout(slots: [Slot], start: Int, jobs: [Job], order: [Int]) -> Bool {
   slots.size == order.size
-    and has_true_times(slots)
+    and has_true_times(slots, start)
     and every at, slot in slots { 0 <= order[at] < jobs.size and slot.job == jobs[order[at]] }
 }
 
@@ -209,8 +215,9 @@ spec fn has_firm_on_time(slots: [Slot]) -> Bool {
   }
 }
 
-// The first job starts at 0 and each other one as the last ends, and each gets its whole duration.
-spec fn has_true_times(slots: [Slot]) -> Bool {
+// The first job starts at `start` and each other one as the last ends, and each gets its whole
+// duration.
+spec fn has_true_times(slots: [Slot], start: Int) -> Bool {
   every i, slot in slots {
     slot.start == (if i == 0 { 0 } else { slots[i - 1].finish })
       and slot.finish == slot.start + slot.job.duration

@@ -8,7 +8,7 @@ const booklet: List<Job> = [
 ]
 
 fn plan_of(order: [Int], goal: Goal = :late_jobs) -> Plan {
-  make_plan(booklet, order, goal, :unfinished_search)
+  make_plan(booklet, order, 0, goal, :unfinished_search)
 }
 
 test "jobs run back to back, and one that ends at its due time is on time" {
@@ -26,7 +26,7 @@ test "each goal has its own cost" {
 }
 
 test "a plan of no jobs costs nothing" {
-  expect make_plan([], [], each(Goal.all), :unfinished_search).cost == 0
+  expect make_plan([], [], 0, each(Goal.all), :unfinished_search).cost == 0
 }
 
 test "a wrong order never becomes a plan" {
@@ -37,6 +37,6 @@ test "a wrong order never becomes a plan" {
 
   all_firm = booklet.map(job => Job { ..job, firm: true })
   expect tasks.isolated(() => {
-    make_plan(all_firm, [0, 1, 2], :late_jobs, :unfinished_search).cost
+    make_plan(all_firm, [0, 1, 2], 0, :late_jobs, :unfinished_search).cost
   }) fails tasks.StopReport { .. }
 }

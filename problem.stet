@@ -34,11 +34,13 @@ pub type Problem {
   claim are_among_links(@successors, @predecessors)
 
 // Keeps the jobs in their listed order, apart from moving predecessors ahead where that's needed.
-pub fn Problem.new(jobs: [Job], goal: Goal) -> Problem {
-  claim if is_well_formed(jobs, goal) { succeeds or fails :cycle(_) } else { fails }
-  claim if succeeds { result.goal == goal and result.stands_for(jobs) }
+// The problem's times count from `start`, so the methods can all begin at 0.
+pub fn Problem.new(jobs: [Job], goal: Goal, start: Int = 0) -> Problem {
+  proved require start >= 0
+  claim if is_well_formed(jobs, goal, start) { succeeds or fails :cycle(_) } else { fails }
+  claim if succeeds { result.goal == goal and result.stands_for(jobs, start) }
 
-  check_numbers(jobs, goal)
+  check_numbers(jobs, goal, start)
   predecessors = find_predecessors(jobs)
   order = graph.Graph.of_lists(predecessors).reverse_toposort() catch cycle {
     fail Refusal.cycle(cycle.nodes.map(at => jobs[at].name))
@@ -46,7 +48,13 @@ pub fn Problem.new(jobs: [Job], goal: Goal) -> Problem {
 
   tasks = List.filled_by(jobs.size, at => {
     job = jobs[at]
-    Task { job: at, duration: job.duration, due: job.due, weight: job.weight, firm: job.firm }
+    Task {
+      job: at,
+      duration: job.duration,
+      due: job.due - start,
+      weight: job.weight,
+      firm: job.firm,
+    }
   })
 
   renumbered(goal, tasks, predecessors, order.map(at => Int(at)))
@@ -54,12 +62,13 @@ pub fn Problem.new(jobs: [Job], goal: Goal) -> Problem {
 
 // Refuses the jobs unless every time and cost, in every order, fits in an Int. The methods rely on
 // this, and do their sums without further checks.
-fn check_numbers(jobs: [Job], goal: Goal) {
-  claim succeeds == has_valid_numbers(jobs, goal)
+fn check_numbers(jobs: [Job], goal: Goal, start: Int) {
+  proved require start >= 0
+  claim succeeds == has_valid_numbers(jobs, goal, start)
 
-  var end = 0
+  var end = start
   for at, job in jobs {
-    invariant end == jobs[..at].sum(each => each.duration)
+    invariant end == start + jobs[..at].sum(each => each.duration)
     invariant every each in jobs[..at] { each.duration >= 0 and each.weight >= 0 }
 
     if job.duration < 0 { fail Refusal.negative_duration(job.name) }
@@ -299,11 +308,11 @@ spec fn are_among_links(successors: [List<Int>], predecessors: [List<Int>]) -> B
 }
 
 // Each task has its job's times, and each link is one that the caller asked for.
-pub spec fn Problem.stands_for(self, jobs: [Job]) -> Bool {
+pub spec fn Problem.stands_for(self, jobs: [Job], start: Int) -> Bool {
   (every task in @tasks {
     0 <= task.job < jobs.size
       and task.duration == jobs[task.job].duration
-      and task.due == jobs[task.job].due
+      and task.due == jobs[task.job].due - start
   })
     and every task, earlier in @predecessors {
       every each in earlier { is_named_by(jobs, @tasks[each].job, @tasks[task].job) }

@@ -17,54 +17,61 @@ const before_start = -1
 // Returns the earliest that the new job can finish. That's when it runs just before all the jobs
 // that can wait for it. With a deadline that it can't meet, those are just the ones that get
 // placed.
-pub fn earliest_finish(slots: [Slot], goal: Goal, duration: Int, after: [Text]) -> Int {
-  proved require is_schedule(slots)
-  claim succeeds == is_valid_request(slots, goal, duration, after)
+pub fn earliest_finish(slots: [Slot], start: Int, goal: Goal, duration: Int, after: [Text]) -> Int {
+  proved require is_schedule(slots, start)
+  claim succeeds == is_valid_request(slots, start, goal, duration, after)
   claim never panics
   claim if succeeds {
     every due: Int {
-      can_finish_by(slots, duration, after, due) == (due >= result)
+      can_finish_by(slots, start, duration, after, due) == (due >= result)
     }
   }
 
   if duration < 0 { fail Refusal.negative_duration("the new job") }
-  check_fits(slots, goal, duration)
-  problem = with_new_job(slots, duration, after)
-  deadlines = deadlines_with(slots, before_start)
+  check_fits(slots, start, goal, duration)
+  problem = with_new_job(slots, proof_only(start), duration, after)
+  deadlines = deadlines_with(slots, start, before_start)
   tail = backward.fill_from_end(problem, deadlines)
-  spec start = problem.end - orders.time_for(problem, tail)
-  prove every due: Int { can_finish_by(slots, duration, after, due) == (due >= start) } by {
-    safe_from_tail_start(slots, duration, after, problem, deadlines, tail, due)
+  spec earliest = start + problem.end - orders.time_for(problem, tail)
+  prove every due: Int {
+    can_finish_by(slots, start, duration, after, due) == (due >= earliest)
+  } by {
+    safe_from_tail_start(slots, start, duration, after, problem, deadlines, tail, due)
   }
 
   prove tail.sum(task => problem.tasks[task].duration) == orders.time_for(problem, tail)
-  problem.end - tail.sum(task => problem.tasks[task].duration)
+  start + problem.end - tail.sum(task => problem.tasks[task].duration)
 }
 
 // Returns an order of positions in slots, where slots.size stands for the new job. If it fits
 // between the others as they are, it takes the last such place, so that it delays the fewest.
-pub fn order_with(slots: [Slot], job: Job, goal: Goal) -> List<Int> {
-  proved require is_schedule(slots)
+pub fn order_with(slots: [Slot], start: Int, job: Job, goal: Goal) -> List<Int> {
+  proved require is_schedule(slots, start)
   claim never panics
   claim succeeds
-    == (is_valid_job(slots, goal, job) and can_finish_by(slots, job.duration, job.after, job.due))
-  claim if succeeds { is_safe(slots, job.duration, job.after, job.due, result) }
-  claim if fails and is_valid_job(slots, goal, job) {
-    fails :too_soon(earliest) and earliest == earliest_finish(slots, goal, job.duration, job.after)
+    == (is_valid_job(slots, start, goal, job)
+      and can_finish_by(slots, start, job.duration, job.after, job.due))
+  claim if succeeds {
+    is_safe(slots, start, job.duration, job.after, job.due, result)
+  }
+
+  claim if fails and is_valid_job(slots, start, goal, job) {
+    fails :too_soon(earliest)
+      and earliest == earliest_finish(slots, start, goal, job.duration, job.after)
   }
 
   if job.duration < 0 { fail Refusal.negative_duration(job.name) }
   if job.weight < 0 { fail Refusal.negative_weight(job.name) }
-  check_fits(slots, goal, job.duration)
+  check_fits(slots, start, goal, job.duration)
   if slots.any(slot => slot.job.name == job.name) { fail Refusal.duplicate_name(job.name) }
   if job.after.has(job.name) { fail Refusal.cycle([job.name]) }
 
-  problem = with_new_job(slots, job.duration, job.after)
-  deadlines = deadlines_with(slots, job.due)
+  problem = with_new_job(slots, proof_only(start), job.duration, job.after)
+  deadlines = deadlines_with(slots, start, job.due)
   order = backward.fill_from_end(problem, deadlines)
-  proof safe_if_full(slots, job.duration, job.after, job.due, problem, deadlines, order)
+  proof safe_if_full(slots, start, job.duration, job.after, job.due, problem, deadlines, order)
   if order.size < problem.tasks.size {
-    fail Refusal.too_soon(earliest_finish(slots, goal, job.duration, job.after))
+    fail Refusal.too_soon(earliest_finish(slots, start, goal, job.duration, job.after))
   }
 
   order
@@ -72,9 +79,9 @@ pub fn order_with(slots: [Slot], job: Job, goal: Goal) -> List<Int> {
 
 // Returns a task for each slot, and then one for the new job. Finding room only reads their
 // durations and their links.
-fn with_new_job(slots: [Slot], duration: Int, after: [Text]) -> Problem {
-  proved require duration >= 0 and is_schedule(slots)
-  proved require end_of(slots) + duration <= Int.max_value()
+fn with_new_job(slots: [Slot], start: ProofOnly<Int>, duration: Int, after: [Text]) -> Problem {
+  proved require duration >= 0 and is_schedule(slots, start)
+  proved require end_of(slots, start) + duration <= Int.max_value()
   claim never panics
   claim succeeds == are_known(slots, after)
   claim if succeeds {
@@ -104,35 +111,37 @@ fn with_new_job(slots: [Slot], duration: Int, after: [Text]) -> Problem {
     firm: false,
   })
 
-  prove tasks.sum(task => task.duration) == end_of(slots) + duration by {
-    durations_add_up(slots, tasks, slots.size)
+  prove start + tasks.sum(task => task.duration) == end_of(slots, start) + duration by {
+    durations_add_up(slots, start, tasks, slots.size)
   }
 
   Problem.of_tasks(:late_jobs, tasks, predecessors)
 }
 
-fn deadlines_with(slots: [Slot], due: Int) -> List<Int> {
-  proved require is_schedule(slots)
-  claim are_deadlines(result, slots, due)
+// These count from the plan's start, as a problem's times do.
+fn deadlines_with(slots: [Slot], start: Int, due: Int) -> List<Int> {
+  proved require is_schedule(slots, start)
+  claim are_deadlines(result, slots, start, due)
 
-  slots.map(slot => if slot.is_late() { no_deadline } else { slot.job.due }) + [due]
+  asked = if due < start { before_start } else { due - start }
+  slots.map(slot => if slot.is_late() { no_deadline } else { slot.job.due - start }) + [asked]
 }
 
 // Refuses a new job unless the times and the cost would fit in an Int, even if each late job came
 // last. Jobs that are on time stay so and cost nothing, so the new job's weight and due time don't
 // matter. That lets a promise, which knows neither, make the same check as adding does.
-fn check_fits(slots: [Slot], goal: Goal, duration: Int) {
-  proved require is_schedule(slots) and duration >= 0
-  claim succeeds == fits(slots, goal, end_of(slots) + duration)
+fn check_fits(slots: [Slot], start: Int, goal: Goal, duration: Int) {
+  proved require is_schedule(slots, start) and duration >= 0
+  claim succeeds == fits(slots, goal, end_of(slots, start) + duration)
   claim if fails { fails :too_large }
 
-  end = (slots.last()?.finish else 0).checked_add(duration) else fail Refusal.too_large
+  end = (slots.last()?.finish else start).checked_add(duration) else fail Refusal.too_large
   var total = 0
   for at, slot in slots {
     invariant fits(slots[..at], goal, end) and total >= 0
     invariant if goal is :weighted_delay { total == slots[..at].sum(each => worst_cost(each, end)) }
 
-    proof worst_costs_add_up(slots, end, at)
+    proof worst_costs_add_up(slots, start, end, at)
     if not slot.is_late() { continue }
     worst_lateness = end.checked_sub(slot.job.due) else fail Refusal.too_large
     if goal is :weighted_delay {

@@ -7,15 +7,29 @@ import ./plan { Slot }
 // Lists positions in a plan's slots, where slots.size stands for the new job.
 pub spec data Order { positions: List<Int> }
 
-// Whether any order at all gets a new job done by `due` and leaves each on-time job on time.
-pub spec fn can_finish_by(slots: [Slot], duration: Int, after: [Text], due: Int) -> Bool {
-  any order: Order { is_safe(slots, duration, after, due, order.positions) }
+// Whether any order at all gets a new job done by `due` and leaves each on-time job on time, if the
+// work begins at `start`.
+pub spec fn can_finish_by(
+  slots: [Slot],
+  start: Int,
+  duration: Int,
+  after: [Text],
+  due: Int,
+) -> Bool {
+  any order: Order { is_safe(slots, start, duration, after, due, order.positions) }
 }
 
 // The order has each job once, after all that it waits for, and in time.
-pub spec fn is_safe(slots: [Slot], duration: Int, after: [Text], due: Int, order: [Int]) -> Bool {
+pub spec fn is_safe(
+  slots: [Slot],
+  start: Int,
+  duration: Int,
+  after: [Text],
+  due: Int,
+  order: [Int],
+) -> Bool {
   order.size == slots.size + 1 and are_positions(order, order.size) and every at, job in order {
-    is_in_time(slots, due, job, work_in(slots, duration, order[..at + 1]))
+    is_in_time(slots, due, job, start + work_in(slots, duration, order[..at + 1]))
       and every earlier in 0..order.size {
         if must_follow(slots, after, job, earlier) { order[..at].has(earlier) }
       }
@@ -49,12 +63,18 @@ pub spec fn length_of(slots: [Slot], duration: Int, job: Int) -> Int {
 
 // Whether a new job can be asked about. Its predecessors have to be in the plan, and the times and
 // the cost have to fit in an Int even if each late job comes last.
-pub spec fn is_valid_request(slots: [Slot], goal: Goal, duration: Int, after: [Text]) -> Bool {
-  duration >= 0 and are_known(slots, after) and fits(slots, goal, end_of(slots) + duration)
+pub spec fn is_valid_request(
+  slots: [Slot],
+  start: Int,
+  goal: Goal,
+  duration: Int,
+  after: [Text],
+) -> Bool {
+  duration >= 0 and are_known(slots, after) and fits(slots, goal, end_of(slots, start) + duration)
 }
 
-pub spec fn is_valid_job(slots: [Slot], goal: Goal, job: Job) -> Bool {
-  is_valid_request(slots, goal, job.duration, job.after)
+pub spec fn is_valid_job(slots: [Slot], start: Int, goal: Goal, job: Job) -> Bool {
+  is_valid_request(slots, start, goal, job.duration, job.after)
     and job.weight >= 0
     and every slot in slots { slot.job.name != job.name }
 }
@@ -65,8 +85,8 @@ pub spec fn are_known(slots: [Slot], names: [Text]) -> Bool {
   }
 }
 
-pub spec fn end_of(slots: [Slot]) -> Int {
-  if slots.size == 0 { 0 } else { slots[slots.size - 1].finish }
+pub spec fn end_of(slots: [Slot], start: Int) -> Int {
+  if slots.size == 0 { start } else { slots[slots.size - 1].finish }
 }
 
 pub spec fn fits(slots: [Slot], goal: Goal, end: Int) -> Bool {

@@ -8,28 +8,28 @@ spec fn duration_at(jobs: [Job], at: Int) -> Int {
 }
 
 // The jobs are those from before and then the added one, and the order of them is safe.
-spec fn is_addition(before: [Slot], added: Job, jobs: [Job], order: [Int]) -> Bool {
-  is_schedule(before)
+spec fn is_addition(before: [Slot], start: Int, added: Job, jobs: [Job], order: [Int]) -> Bool {
+  is_schedule(before, start)
     and jobs.size == before.size + 1
     and jobs[before.size] == added
     and (every at, slot in before { jobs[at] == slot.job })
-    and safety.is_safe(before, added.duration, added.after, added.due, order)
+    and safety.is_safe(before, start, added.duration, added.after, added.due, order)
 }
 
-proof fn finish_is_sum(slots: [Slot], jobs: [Job], order: [Int], at: Int) {
-  require is_layout(slots, jobs, order), 0 <= at < slots.size
+proof fn finish_is_sum(slots: [Slot], start: Int, jobs: [Job], order: [Int], at: Int) {
+  require is_layout(slots, start, jobs, order), 0 <= at < slots.size
   decreases at
-  claim slots[at].finish == time_for(jobs, order[..at + 1])
+  claim slots[at].finish == start + time_for(jobs, order[..at + 1])
 
-  if at > 0 { finish_is_sum(slots, jobs, order, at - 1) }
+  if at > 0 { finish_is_sum(slots, start, jobs, order, at - 1) }
 }
 
-proof fn safe_finish(before: [Slot], added: Job, jobs: [Job], order: [Int], at: Int) {
-  require is_addition(before, added, jobs, order), added.duration >= 0, 0 <= at < order.size
+proof fn safe_finish(before: [Slot], start: Int, added: Job, jobs: [Job], order: [Int], at: Int) {
+  require is_addition(before, start, added, jobs, order), added.duration >= 0, 0 <= at < order.size
 
-  spec finish = time_for(jobs, order[..at + 1])
+  spec finish = start + time_for(jobs, order[..at + 1])
   claim safety.is_in_time(before, added.due, order[at], finish)
-  claim finish <= safety.end_of(before) + added.duration
+  claim finish <= safety.end_of(before, start) + added.duration
 
   sum_same(
     order[..at + 1],
@@ -38,29 +38,37 @@ proof fn safe_finish(before: [Slot], added: Job, jobs: [Job], order: [Int], at: 
   )
   orders.sum_within_range(order[..at + 1], jobs.size, job => duration_at(jobs, job))
   first = range_list(0, before.size)
-  if before.size > 0 { finish_is_sum(before, jobs, first, before.size - 1) }
+  if before.size > 0 { finish_is_sum(before, start, jobs, first, before.size - 1) }
 }
 
-proof fn safe_order_fits(before: [Slot], added: Job, goal: Goal, jobs: [Job], order: [Int]) {
-  require is_addition(before, added, jobs, order), is_valid_job(before, goal, added)
+proof fn safe_order_fits(
+  before: [Slot],
+  start: Int,
+  added: Job,
+  goal: Goal,
+  jobs: [Job],
+  order: [Int],
+) {
+  require is_addition(before, start, added, jobs, order), is_valid_job(before, start, goal, added)
   claim every at, job in order {
     0 <= job < jobs.size
-      and time_for(jobs, order[..at + 1]) - min(jobs[job].due, 0) <= Int.max_value()
+      and start + time_for(jobs, order[..at + 1]) - min(jobs[job].due, 0) <= Int.max_value()
   } by {
-    safe_finish(before, added, jobs, order, at)
+    safe_finish(before, start, added, jobs, order, at)
   }
 }
 
 proof fn safe_order_keeps_jobs(
   before: [Slot],
+  start: Int,
   added: Job,
   jobs: [Job],
   order: [Int],
   slots: [Slot],
 ) {
-  require is_addition(before, added, jobs, order),
+  require is_addition(before, start, added, jobs, order),
     added.duration >= 0,
-    is_layout(slots, jobs, order)
+    is_layout(slots, start, jobs, order)
   claim is_on_time(slots, added)
   claim every slot in before {
     if slot.lateness <= 0 { is_on_time(slots, slot.job) }
@@ -74,20 +82,21 @@ proof fn safe_order_keeps_jobs(
   prove every at, slot in slots {
     safety.is_in_time(before, added.due, order[at], slot.finish)
   } by {
-    finish_is_sum(slots, jobs, order, at)
+    finish_is_sum(slots, start, jobs, order, at)
   }
 }
 
 proof fn safe_order_keeps_precedence(
   before: [Slot],
+  start: Int,
   added: Job,
   goal: Goal,
   jobs: [Job],
   order: [Int],
   slots: [Slot],
 ) {
-  require is_addition(before, added, jobs, order), is_valid_job(before, goal, added)
-  require is_layout(slots, jobs, order), never_overlap(slots)
+  require is_addition(before, start, added, jobs, order), is_valid_job(before, start, goal, added)
+  require is_layout(slots, start, jobs, order), never_overlap(slots)
   claim has_unique_names(slots) and waits_for_predecessors(slots) and has_no_negatives(slots)
 
   prove every at, slot in slots { safety.are_known(before, slot.job.after) } by {
@@ -111,15 +120,16 @@ spec fn worst_at(before: [Slot], end: Int, at: Int) -> Int {
 
 proof fn safe_cost_fits(
   before: [Slot],
+  start: Int,
   added: Job,
   goal: Goal,
   jobs: [Job],
   order: [Int],
   slots: [Slot],
 ) {
-  require is_addition(before, added, jobs, order),
-    is_valid_job(before, goal, added),
-    is_layout(slots, jobs, order)
+  require is_addition(before, start, added, jobs, order),
+    is_valid_job(before, start, goal, added),
+    is_layout(slots, start, jobs, order)
   claim if goal is :weighted_delay {
     every count in 0..=slots.size {
       0 <= slots[..count].sum(slot => slot.job.weight * max(slot.lateness, 0)) <= Int.max_value()
@@ -132,12 +142,12 @@ proof fn safe_cost_fits(
     }
   }
 
-  end = safety.end_of(before) + added.duration
+  end = safety.end_of(before, start) + added.duration
   prove every at, slot in slots {
     0 <= slot.job.weight * max(slot.lateness, 0) <= worst_at(before, end, order[at])
   } by {
-    finish_is_sum(slots, jobs, order, at)
-    safe_finish(before, added, jobs, order, at)
+    finish_is_sum(slots, start, jobs, order, at)
+    safe_finish(before, start, added, jobs, order, at)
   }
 
   prove slots.sum(slot => slot.job.weight * max(slot.lateness, 0))

@@ -15,14 +15,16 @@ spec fn has_links_of(predecessors: [List<Int>], slots: [Slot], after: [Text]) ->
   }
 }
 
-spec fn are_deadlines(deadlines: [Int], slots: [Slot], due: Int) -> Bool {
-  deadlines.size == slots.size + 1 and deadlines[slots.size] == due and every job, slot in slots {
-    deadlines[job] == if slot.lateness > 0 { Int.max_value() } else { slot.job.due }
-  }
+spec fn are_deadlines(deadlines: [Int], slots: [Slot], start: Int, due: Int) -> Bool {
+  deadlines.size == slots.size + 1
+    and deadlines[slots.size] == max(due - start, before_start)
+    and every job, slot in slots {
+      deadlines[job] == if slot.lateness > 0 { Int.max_value() } else { slot.job.due - start }
+    }
 }
 
-proof fn worst_costs_add_up(slots: [Slot], end: Int, at: Int) {
-  require is_schedule(slots), 0 <= at < slots.size
+proof fn worst_costs_add_up(slots: [Slot], start: Int, end: Int, at: Int) {
+  require is_schedule(slots, start), 0 <= at < slots.size
 
   spec so_far = slots[..at + 1].sum(slot => worst_cost(slot, end))
   claim so_far == slots[..at].sum(slot => worst_cost(slot, end)) + worst_cost(slots[at], end)
@@ -30,13 +32,24 @@ proof fn worst_costs_add_up(slots: [Slot], end: Int, at: Int) {
 }
 
 // In the problem's own order, each of the plan's jobs finishes when it did.
-proof fn keeps_its_finish(slots: [Slot], duration: Int, after: [Text], problem: Problem, job: Int) {
-  require is_schedule(slots), describes(problem, slots, duration, after), 0 <= job <= slots.size
+proof fn keeps_its_finish(
+  slots: [Slot],
+  start: Int,
+  duration: Int,
+  after: [Text],
+  problem: Problem,
+  job: Int,
+) {
+  require is_schedule(slots, start),
+    describes(problem, slots, duration, after),
+    0 <= job <= slots.size
   decreases job
-  claim orders.time_for(problem, range_list(0, job + 1))
-    == if job < slots.size { slots[job].finish } else { end_of(slots) + duration }
+  claim start + orders.time_for(problem, range_list(0, job + 1))
+    == if job < slots.size { slots[job].finish } else { end_of(slots, start) + duration }
 
-  if job > 0 { keeps_its_finish(slots, duration, after, problem, job - 1) }
+  if job > 0 {
+    keeps_its_finish(slots, start, duration, after, problem, job - 1)
+  }
 }
 
 proof fn same_work(slots: [Slot], duration: Int, after: [Text], problem: Problem, jobs: [Int]) {
@@ -49,6 +62,7 @@ proof fn same_work(slots: [Slot], duration: Int, after: [Text], problem: Problem
 
 proof fn safe_is_feasible(
   slots: [Slot],
+  start: Int,
   duration: Int,
   after: [Text],
   due: Int,
@@ -56,13 +70,14 @@ proof fn safe_is_feasible(
   deadlines: [Int],
   order: [Int],
 ) {
-  require describes(problem, slots, duration, after), are_deadlines(deadlines, slots, due)
-  claim is_safe(slots, duration, after, due, order) == orders.is_feasible(problem, deadlines, order)
+  require describes(problem, slots, duration, after), are_deadlines(deadlines, slots, start, due)
+  claim is_safe(slots, start, duration, after, due, order)
+    == orders.is_feasible(problem, deadlines, order)
 
   if order.size == slots.size + 1 and orders.are_positions(order, order.size) {
     orders.feasible_from_start(problem, deadlines, order)
     prove every at, job in order {
-      is_in_time(slots, due, job, work_in(slots, duration, order[..at + 1]))
+      is_in_time(slots, due, job, start + work_in(slots, duration, order[..at + 1]))
         == orders.meets(deadlines, job, orders.time_for(problem, order[..at + 1]))
     } by {
       same_work(slots, duration, after, problem, order[..at + 1])
@@ -73,6 +88,7 @@ proof fn safe_is_feasible(
 // The new job can finish just as the jobs that can wait for it start, and no sooner.
 proof fn safe_from_tail_start(
   slots: [Slot],
+  start: Int,
   duration: Int,
   after: [Text],
   problem: Problem,
@@ -80,43 +96,44 @@ proof fn safe_from_tail_start(
   tail: [Int],
   due: Int,
 ) {
-  require is_schedule(slots),
+  require is_schedule(slots, start),
     describes(problem, slots, duration, after),
-    are_deadlines(deadlines, slots, before_start)
+    are_deadlines(deadlines, slots, start, before_start)
   require orders.is_tail(problem, tail),
     orders.ends_on_time(problem, deadlines, tail),
     orders.cannot_grow(problem, deadlines, tail)
 
-  spec start = problem.end - orders.time_for(problem, tail)
-  claim can_finish_by(slots, duration, after, due) == (due >= start)
+  spec earliest = start + problem.end - orders.time_for(problem, tail)
+  claim can_finish_by(slots, start, duration, after, due) == (due >= earliest)
 
-  asked = deadlines.with_item_at(slots.size, due)
+  asked = deadlines.with_item_at(slots.size, max(due - start, before_start))
   prove every at in 0..tail.size { tail[at] != slots.size } by {
     orders.none_outlast_the_end(problem, tail[at + 1..])
   }
 
-  if due >= start {
+  if due >= earliest {
     prove every job in 0..slots.size {
       orders.meets(asked, job, orders.time_for(problem, range_list(0, job + 1)))
     } by {
-      keeps_its_finish(slots, duration, after, problem, job)
+      keeps_its_finish(slots, start, duration, after, problem, job)
     }
 
     orders.completed_is_feasible(problem, asked, tail, slots.size + 1)
     order = Order { positions: orders.completed(tail, slots.size + 1) }
-    safe_is_feasible(slots, duration, after, due, problem, asked, order.positions)
+    safe_is_feasible(slots, start, duration, after, due, problem, asked, order.positions)
   } else {
     orders.full_has_all(tail, slots.size + 1)
 
     // The new job would still be late just before the tail, so the tail is stuck as it was.
     prove orders.cannot_grow(problem, asked, tail)
-    safe_if_full(slots, duration, after, due, problem, asked, tail)
+    safe_if_full(slots, start, duration, after, due, problem, asked, tail)
   }
 }
 
 // Building from the end gives a safe order if there is one.
 proof fn safe_if_full(
   slots: [Slot],
+  start: Int,
   duration: Int,
   after: [Text],
   due: Int,
@@ -124,30 +141,32 @@ proof fn safe_if_full(
   deadlines: [Int],
   tail: [Int],
 ) {
-  require describes(problem, slots, duration, after), are_deadlines(deadlines, slots, due)
+  require describes(problem, slots, duration, after), are_deadlines(deadlines, slots, start, due)
   require orders.is_tail(problem, tail),
     orders.ends_on_time(problem, deadlines, tail),
     orders.cannot_grow(problem, deadlines, tail)
-  claim can_finish_by(slots, duration, after, due) == (tail.size > slots.size)
-  claim if tail.size > slots.size { is_safe(slots, duration, after, due, tail) }
+  claim can_finish_by(slots, start, duration, after, due) == (tail.size > slots.size)
+  claim if tail.size > slots.size { is_safe(slots, start, duration, after, due, tail) }
 
   orders.full_has_all(tail, slots.size + 1)
   if tail.size > slots.size {
     order = Order { positions: tail }
-    safe_is_feasible(slots, duration, after, due, problem, deadlines, order.positions)
+    safe_is_feasible(slots, start, duration, after, due, problem, deadlines, order.positions)
   } else {
-    prove every order: Order { not is_safe(slots, duration, after, due, order.positions) } by {
+    prove every order: Order {
+      not is_safe(slots, start, duration, after, due, order.positions)
+    } by {
       orders.stuck_is_infeasible(problem, deadlines, tail, order.positions)
-      safe_is_feasible(slots, duration, after, due, problem, deadlines, order.positions)
+      safe_is_feasible(slots, start, duration, after, due, problem, deadlines, order.positions)
     }
   }
 }
 
-proof fn durations_add_up(slots: [Slot], tasks: [Task], count: Int) {
-  require is_schedule(slots), 0 <= count <= slots.size < tasks.size
+proof fn durations_add_up(slots: [Slot], start: Int, tasks: [Task], count: Int) {
+  require is_schedule(slots, start), 0 <= count <= slots.size < tasks.size
   require every job, slot in slots { tasks[job].duration == slot.job.duration }
   decreases count
-  claim tasks[..count].sum(task => task.duration) == end_of(slots[..count])
+  claim tasks[..count].sum(task => task.duration) == end_of(slots[..count], start)
 
-  if count > 0 { durations_add_up(slots, tasks, count - 1) }
+  if count > 0 { durations_add_up(slots, start, tasks, count - 1) }
 }

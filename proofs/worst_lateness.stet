@@ -31,7 +31,7 @@ pub proof fn is_least(jobs: [Job], problem: Problem, order: [Int], ours: Plan) {
 }
 
 spec fn follows(jobs: [Job], problem: Problem, order: [Int], ours: Plan) -> Bool {
-  problem.stands_for(jobs)
+  problem.stands_for(jobs, ours.start)
     and is_rival(jobs, ours)
     and ours.slots.size == order.size
     and every at, task in order {
@@ -71,7 +71,7 @@ proof fn is_no_worse(
 }
 
 proof fn meets_tightened_due(jobs: [Job], problem: Problem, dues: [Int], other: Plan, task: Int) {
-  require problem.stands_for(jobs),
+  require problem.stands_for(jobs, other.start),
     is_rival(jobs, other),
     are_tightened(problem, dues, 0),
     0 <= task < dues.size
