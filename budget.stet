@@ -3,6 +3,9 @@
 
 pub type Steps = Int where it >= 0
 
+// Enough for about a second of searching, or longer on a very long list.
+pub const default_budget = 100_000_000
+
 // It can't be copied, so no step can be spent twice.
 pub unique type Budget { pub readonly left: Steps }
 

@@ -19,7 +19,7 @@ pub type Plan = plan.Plan
 pub type Slot = plan.Slot
 
 // Enough for about a second of searching, or longer on a very long list.
-pub const default_budget = 100_000_000
+pub const default_budget = budget.default_budget
 
 // Returns the best order that it finds for the goal, of those that have every firm job on time, and
 // the plan says whether it's optimal. The budget limits the steps of work, where a step is about

@@ -39,6 +39,12 @@ pub type Refusal =
   // No order has every firm job on time. Holds the firm jobs that are due by the earliest time that
   // can't be met, sorted, and how long they overrun it, with all that they wait for.
   | overbooked(List<Text>, Int)
+  // Planning again can't go back in time. Holds the plan's start.
+  | before_start(Int)
+  // A job that was said to be done or released isn't in the plan.
+  | unknown_job(Text)
+  // This job was said to be done, but it waits for one that wasn't.
+  | out_of_order(Text)
 
 Refusal is Shown {
   fn text(self) -> Text {
@@ -53,6 +59,9 @@ Refusal is Shown {
       :overbooked(names, short_by) => {
         "these firm jobs, with all that they wait for, overrun by {short_by}: {names.join(", ")}"
       }
+      :before_start(start) => "the plan can't go back before its start, {start}"
+      :unknown_job(name) => "the plan has no job named {name}"
+      :out_of_order(name) => "{name} can't be done, since it waits for a job that isn't"
     }
   }
 }

@@ -3,11 +3,14 @@
 // proved right, and needs no check.
 part proofs/plan
 
+import ./budget { Steps, default_budget }
 import ./input { Goal, Job, Refusal }
 import ./method { Method }
 import ./orders
 import ./promising
+import ./replanning
 import ./safety { can_finish_by, is_valid_job, is_valid_request }
+import ./solving
 
 // A job and when it runs. Its lateness is its finish minus its due time, so it's negative if the
 // job is early.
@@ -106,6 +109,20 @@ pub fn Plan.add(edit self, job: Job) fails Refusal {
   proof safe_order_keeps_precedence(@slots, @start, job, @goal, jobs, order, slots)
   proof safe_cost_fits(@slots, @start, job, @goal, jobs, order, slots)
   self = Plan { cost: cost_of(slots, @goal), slots, start: @start, goal: @goal, method: :job_added }
+}
+
+// Solves the unfinished jobs afresh, for the same goal, as work that starts at `now`. Due times
+// stay as they are. The jobs named in `done` leave the plan, and those in `release` stop being
+// firm.
+pub fn Plan.replan(
+  edit self,
+  now: Int,
+  done: [Text] = [],
+  release: [Text] = [],
+  budget: Steps = default_budget,
+) fails Refusal {
+  if now < @start { fail :before_start(@start) }
+  self = solving.solve_from(now, replanning.jobs_left(@slots, done, release), @goal, budget)
 }
 
 // Makes the plan that runs the jobs in this order, which lists their positions. It panics if the

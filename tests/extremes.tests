@@ -1,7 +1,7 @@
 // Numbers near the ends of Int are either refused or solved exactly, and never overflow.
 import deadlines { Goal, Job, solve }
 import random
-import ./model { least_cost, random_jobs }
+import ./model { can_keep_firm, counted_from, least_cost, random_jobs }
 
 // Scales the times and the weights so that their products come close to the limit.
 fn scaled(jobs: [Job], time_bits: Int, weight_bits: Int) -> List<Job> {
@@ -56,6 +56,35 @@ test "any numbers are solved or refused" (
   duration = extra & Int.max_value()
   due = plan.promise(duration) catch :too_large { return }
   plan.add(Job { name: "new", duration, due, weight: extra_weight & Int.max_value() })
+}
+
+test "any numbers are solved or refused with firm jobs too, and planned again at any time" (
+  numbers: [(Int, Int, Int, Bool, Bool); 4],
+  goal: Goal,
+  time: Int,
+) {
+  jobs = List.filled_by(4, at => {
+    (duration, due, weight, is_linked, firm) = numbers[at]
+    after: List<Text> = if is_linked and at > 0 { ["j{at / 2}"] } else { [] }
+    most = Int.max_value()
+    Job { name: "j{at}", duration: duration & most, due, weight: weight & most, after, firm }
+  })
+
+  var plan = solve(jobs, goal) catch refusal {
+    expect refusal is :too_large or (refusal is :overbooked(_, _) and not can_keep_firm(jobs))
+    return
+  }
+
+  expect plan.is_optimal() and plan.cost == least_cost(jobs, goal)
+
+  now = time & Int.max_value()
+  plan.replan(now) catch refusal {
+    expect refusal is :too_large
+      or (refusal is :overbooked(_, _) and not can_keep_firm(counted_from(now, jobs)))
+    return
+  }
+
+  expect plan.is_optimal() and plan.cost == least_cost(counted_from(now, jobs), goal)
 }
 
 test "no time is promised for a job that would make the cost too large" {

@@ -77,6 +77,10 @@ pub fn with_promises(edit rng: random.Rng, loose: [Job]) -> List<Job> {
   jobs
 }
 
+pub fn counted_from(now: Int, jobs: [Job]) -> List<Job> {
+  jobs.map(j => Job { ..j, due: j.due - now })
+}
+
 // Puts a job in front, for all the others to wait for.
 pub fn after_setup(setup: Job, jobs: [Job]) -> List<Job> {
   [setup] + jobs.map(j => if j.after.is_empty() { Job { ..j, after: [setup.name] } } else { j })
