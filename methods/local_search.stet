@@ -36,14 +36,28 @@ pub fn improve(problem: Problem, start: [Int], edit budget: Budget) -> List<Int>
 
 // An order, with the finish time at each position. While a move is being priced, a task is tied to
 // its convoy if tied_in has that move's number.
-type Line { order: List<Int>, finishes: List<Int>, cost: Int, tied_in: List<Int>, moves: Int = 0 }
+type Line {
+  order: List<Int>,
+  finishes: List<Int>,
+  cost: Int,
+  tied_in: List<Int>,
+  has_firm: Bool,
+  moves: Int = 0,
+}
 
 // Takes the tasks at the convoy's positions, nearest first, just past the position `to`.
 data Move { convoy: List<Int>, to: Int, change: Int }
 
 fn Line.new(problem: Problem, order: [Int]) -> Line {
   zeros = List.filled(order.size, 0)
-  var line = Line { order, finishes: zeros, cost: problem.cost(order), tied_in: zeros }
+  var line = Line {
+    order,
+    finishes: zeros,
+    cost: problem.cost(order),
+    tied_in: zeros,
+    has_firm: problem.has_firm(),
+  }
+
   line.retime(problem, 0, order.size - 1)
   line
 }
@@ -115,14 +129,20 @@ fn Line.best_move(
       convoy.push(at)
       convoy_duration += problem.tasks[task].duration
       cost_before += penalty
-      if problem.tasks[task].firm { slack = min(slack, problem.tasks[task].due - @finishes[at]) }
+      if @has_firm and problem.tasks[task].firm {
+        slack = min(slack, problem.tasks[task].due - @finishes[at])
+      }
+
       continue
     }
 
     if not budget.spend(convoy.size) { break }
     finish = @finishes[at] - direction * convoy_duration
-    if direction == 1 { slack -= problem.tasks[task].duration }
-    if slack < 0 or not problem.tasks[task].may_finish_at(finish) { break }
+    if @has_firm {  // This is the hottest loop, so other lists skip the test.
+      if direction == 1 { slack -= problem.tasks[task].duration }
+      if slack < 0 or not problem.tasks[task].may_finish_at(finish) { break }
+    }
+
     passed_change += problem.penalty(task, finish) - penalty
     change = passed_change + (@convoy_cost(problem, convoy, at) - cost_before)
     if change <= best_change or is_farthest_best {
