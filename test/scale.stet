@@ -1,6 +1,6 @@
 // Runs long lists of each shape through the built package, to catch work that grows too fast and
 // stacks that get too deep. An argument sets how many jobs there are.
-import deadlines { Goal, Job, Method }
+import deadlines { Goal, Job, Method, Slot, Steps, default_budget }
 import random
 
 type Links = unlinked | chain | comb | tree | fan_in | tangle
@@ -49,6 +49,51 @@ fn between_fixed_jobs(work: [Job]) -> List<Job> {
   }
 
   jobs
+}
+
+// Makes every tenth job firm, with time for the jobs that are listed before it.
+fn with_promises(loose: [Job]) -> List<Job> {
+  var jobs = copy loose, now = 0
+  for at, edit job in jobs {
+    now += job.duration
+    if at % 10 == 0 { job = Job { ..job, due: now, firm: true } }
+  }
+
+  jobs
+}
+
+fn promised_pairs(count: Int) -> List<Job> {
+  List.filled_by(count, at => at + 1).map(i => Job {
+    name: "job {i}",
+    duration: 37 * i % 100 + 1,
+    due: if i % 10 == 0 { 20 * i } else { 10 * i },
+    weight: if i % 10 == 0 { 1 } else { i % 7 + 1 },
+    after: if i % 2 == 0 { ["job {i - 1}"] } else { [] },
+    firm: i % 10 == 0,
+  })
+}
+
+fn check_promises(label: Str, slots: [Slot], count: Int) {
+  kept = slots.count(slot => slot.job.firm and slot.finish <= slot.job.due)
+  if kept != count { panic("{label} kept {kept} of {count} promises") }
+}
+
+// Solves a list with firm jobs, and plans again when half of its jobs are done.
+fn run_day(label: Str, jobs: [Job], goal: Goal, budget: Steps, expected: Method) {
+  started = Clock.monotonic()
+  var plan = deadlines.solve(jobs, goal, budget)
+  solved = Clock.monotonic()
+  if plan.method != expected { panic("{label} was solved by {plan.method.name}") }
+  promises = jobs.count(job => job.firm)
+  check_promises(label, plan.slots, promises)
+
+  done = copy plan.slots[..jobs.size / 2]
+  plan.replan(plan.slots[done.size].start, done.map(slot => slot.job.name), budget: budget)
+  replanned = Clock.monotonic()
+  check_promises(label, done + plan.slots, promises)
+  Console.print(
+    "{label}, {goal.name}, budget {budget}: solved in {(solved - started).ms()} ms, planned again in {(replanned - solved).ms()} ms"
+  )
 }
 
 fn run(label: Str, jobs: [Job], goal: Goal, expected: Method) {
@@ -106,4 +151,16 @@ fn main() {
   run("tangle", tangle, :late_jobs, :unfinished_search)
   run("tangle", tangle, :weighted_delay, :unfinished_search)
   run("chain", make_jobs(count, :chain), :late_jobs, :only_order)
+
+  pairs = promised_pairs(count)
+  for budget in [0, default_budget] {
+    run_day("firm pairs", pairs, :worst_lateness, budget, :earliest_due_first)
+    run_day("firm pairs", pairs, :late_jobs, budget, :unfinished_search)
+    run_day("firm pairs", pairs, :weighted_delay, budget, :unfinished_search)
+  }
+
+  run_day("firm unlinked", with_promises(unlinked), :late_jobs, 0, :moore_hodgson)
+  run_day("firm fixed ends", with_promises(fixed), :late_jobs, 0, :moore_hodgson)
+  run_day("firm tangle", with_promises(tangle), :worst_lateness, 0, :earliest_due_first)
+  run_day("firm tangle", with_promises(tangle), :weighted_delay, default_budget, :unfinished_search)
 }
