@@ -19,10 +19,19 @@ pub fn check_not_overbooked(jobs: [Job], problem: Problem) {
 
 // Returns, for each task, the earliest firm due time of it and of all that wait for it.
 pub fn needed_by(problem: Problem) -> List<Int> {
+  claim are_needed(problem, result)
+
   var deadlines = List.filled(problem.tasks.size, no_deadline)
   for task in reverse 0..problem.tasks.size {
+    invariant are_needed(problem, deadlines)
+
     var deadline = if problem.tasks[task].firm { problem.tasks[task].due } else { no_deadline }
-    for next in problem.successors[task] { deadline = min(deadline, deadlines[next]) }
+    for next in problem.successors[task] {
+      invariant is_needed_by(problem, task, deadline)
+
+      deadline = min(deadline, deadlines[next])
+    }
+
     deadlines[task] = deadline
   }
 
@@ -38,4 +47,22 @@ fn first_missed(problem: Problem, deadlines: [Int]) -> Int? {
   }
 
   none
+}
+
+// Whether a task has to finish before this time, for a firm task to be on time.
+pub spec fn is_needed_before(problem: Problem, task: Int, time: Int) -> Bool {
+  decreases problem.tasks.size - task
+
+  0 <= task < problem.tasks.size
+    and ((problem.tasks[task].firm and problem.tasks[task].due < time)
+      or any next in problem.successors[task] { is_needed_before(problem, next, time) })
+}
+
+spec fn is_needed_by(problem: Problem, task: Int, deadline: Int) -> Bool {
+  every time: Int { time <= deadline or is_needed_before(problem, task, time) }
+}
+
+pub spec fn are_needed(problem: Problem, deadlines: [Int]) -> Bool {
+  deadlines.size == problem.tasks.size
+    and every task, deadline in deadlines { is_needed_by(problem, task, deadline) }
 }

@@ -137,6 +137,18 @@ pub proof fn full_has_all(order: [Int], count: Int) {
   }
 }
 
+pub proof fn full_has_no_repeat(order: [Int]) {
+  require every task in 0..order.size { order.has(task) }
+  claim every i in 0..order.size {
+    every j in 0..i { order[j] != order[i] }
+  } by {
+    if order[..i].has(order[i]) {
+      prove every task in 0..order.size { order.without(i).has(task) }
+      pigeonhole(range_list(0, order.size), task => task, order.without(i))
+    }
+  }
+}
+
 // If a tail leaves tasks out, then in any order the last of those finishes no sooner than the tail
 // starts. So a tail that can't grow shows that no order is feasible.
 pub proof fn stuck_is_infeasible(problem: Problem, deadlines: [Int], tail: [Int], order: [Int]) {

@@ -152,7 +152,7 @@ fn lay_out(jobs: [Job], order: [Int], start: Int) -> List<Slot> {
       and every slot in slots { slot.finish <= now }
 
     job = jobs[at]
-    prove now + job.duration == time_for(jobs, order[..done + 1])
+    prove now + job.duration == start + time_for(jobs, order[..done + 1])
     finish = now + job.duration
     slots.push(Slot { job, start: now, finish, lateness: finish - job.due })
     now = finish
@@ -236,7 +236,7 @@ spec fn has_firm_on_time(slots: [Slot]) -> Bool {
 // duration.
 spec fn has_true_times(slots: [Slot], start: Int) -> Bool {
   every i, slot in slots {
-    slot.start == (if i == 0 { 0 } else { slots[i - 1].finish })
+    slot.start == (if i == 0 { start } else { slots[i - 1].finish })
       and slot.finish == slot.start + slot.job.duration
       and slot.lateness == slot.finish - slot.job.due
   }

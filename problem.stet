@@ -1,6 +1,7 @@
 // A list of jobs that has been checked, in the form that the methods work on.
 import graph
 import ./input { Goal, Job, Refusal, delay_at, has_valid_names, has_valid_numbers, is_well_formed }
+import ./orders
 
 // A job's numbers, and its position in the caller's list.
 pub data Task { job: Int, duration: Int, due: Int, weight: Int, firm: Bool }
@@ -57,7 +58,11 @@ pub fn Problem.new(jobs: [Job], goal: Goal, start: Int = 0) -> Problem {
     }
   })
 
-  renumbered(goal, tasks, predecessors, order.map(at => Int(at)))
+  positions = order.map(at => Int(at))
+  prove positions.size == jobs.size
+  prove every at in 0..jobs.size { positions.has(at) }
+  proof orders.full_has_no_repeat(positions)
+  renumbered(goal, tasks, predecessors, positions)
 }
 
 // Refuses the jobs unless every time and cost, in every order, fits in an Int. The methods rely on
@@ -216,6 +221,7 @@ pub fn Problem.part(self, members: [Int], start: Int) -> Problem {
       and 0 <= members[task.job] < @tasks.size
       and task.duration == @tasks[members[task.job]].duration
       and task.due == @tasks[members[task.job]].due - start
+      and task.firm == @tasks[members[task.job]].firm
       and task.weight == (if task.due < result.end { @tasks[members[task.job]].weight } else { 0 })
   }
 
@@ -307,13 +313,18 @@ spec fn are_among_links(successors: [List<Int>], predecessors: [List<Int>]) -> B
   }
 }
 
-// Each task has its job's times, and each link is one that the caller asked for.
+// Each task has a job of its own, with its times and its firmness, and each link is one that the
+// caller asked for.
 pub spec fn Problem.stands_for(self, jobs: [Job], start: Int) -> Bool {
   (every task in @tasks {
     0 <= task.job < jobs.size
       and task.duration == jobs[task.job].duration
       and task.due == jobs[task.job].due - start
+      and task.firm == jobs[task.job].firm
   })
+    and (every at, task in @tasks {
+      every earlier in 0..at { jobs[@tasks[earlier].job].name != jobs[task.job].name }
+    })
     and every task, earlier in @predecessors {
       every each in earlier { is_named_by(jobs, @tasks[each].job, @tasks[task].job) }
     }

@@ -39,8 +39,17 @@ pub fn earliest_finish(slots: [Slot], start: Int, goal: Goal, duration: Int, aft
     safe_from_tail_start(slots, start, duration, after, problem, deadlines, tail, due)
   }
 
+  start + time_before(problem, tail)
+}
+
+fn time_before(problem: Problem, tail: [Int]) -> Int {
+  proved require orders.are_positions(tail, problem.tasks.size)
+  claim never panics
+  claim result == problem.end - orders.time_for(problem, tail) and 0 <= result <= problem.end
+
+  proof orders.none_outlast_the_end(problem, tail)
   prove tail.sum(task => problem.tasks[task].duration) == orders.time_for(problem, tail)
-  start + problem.end - tail.sum(task => problem.tasks[task].duration)
+  problem.end - tail.sum(task => problem.tasks[task].duration)
 }
 
 // Returns an order of positions in slots, where slots.size stands for the new job. If it fits
@@ -86,6 +95,7 @@ fn with_new_job(slots: [Slot], start: ProofOnly<Int>, duration: Int, after: [Tex
   claim succeeds == are_known(slots, after)
   claim if succeeds {
     describes(result, slots, duration, after)
+      and start + result.end == end_of(slots, start) + duration
   } else {
     fails :unknown_predecessor(_)
   }

@@ -1,5 +1,6 @@
 // The exact rule for worst lateness, with any precedence (Jackson 1955, Lawler 1973).
-import ../firm
+import ../firm { are_needed, is_needed_before }
+import ../orders { time_for }
 import ../problem { Problem }
 
 // Returns the tasks by their tightened due times. If any order has no late task, this one has none.
@@ -12,6 +13,8 @@ pub fn earliest_due_first(problem: Problem) -> List<Int> {
 
 // The same, but with tasks moved ahead as far as it takes to have the firm ones on time.
 pub fn keeping_firm(problem: Problem) -> List<Int> {
+  claim is_by_due_time(problem, result)
+
   if not problem.has_firm() { return earliest_due_first(problem) }
   within_deadlines(problem, tightened_dues(problem), firm.needed_by(problem))
 }
@@ -19,9 +22,25 @@ pub fn keeping_firm(problem: Problem) -> List<Int> {
 // Keeps putting last the task that's due latest, of those that meet their deadlines there. Neither
 // time is later for a task than for those that wait for it, so this keeps the precedence.
 fn within_deadlines(problem: Problem, dues: [Int], deadlines: [Int]) -> List<Int> {
+  proved require dues.size == problem.tasks.size and are_needed(problem, deadlines)
+  claim is_sorted_by(problem, dues, result)
+
   var too_late = problem.order_by(task => deadlines[task]), on_time = Heap<(Int, Int)>()
   var tail = List<Int>(), now = problem.end
+  spec var placed: [Int] = []
   while tail.size < problem.tasks.size {
+    invariant placed == tail.reversed() and placed.size <= dues.size
+    invariant now == problem.end - time_for(problem, placed) and ends_sorted(problem, dues, placed)
+    invariant every task in too_late { may_precede(problem, dues, task, placed) }
+    invariant every i in 0..too_late.size {
+      every j in 0..i { deadlines[too_late[j]] <= deadlines[too_late[i]] }
+    }
+
+    invariant is_heap(on_time.items(), is_later)
+    invariant every entry in on_time.items() {
+      may_precede(problem, dues, entry.1, placed) and entry.0 == dues[entry.1]
+    }
+
     if too_late.last() is some(task) and deadlines[task] >= now {
       on_time.push((dues[task], task), is_later)
       too_late.pop()
@@ -29,8 +48,16 @@ fn within_deadlines(problem: Problem, dues: [Int], deadlines: [Int]) -> List<Int
     }
 
     (_, last) = on_time.pop(is_later) else panic("an overbooked list is refused")
+    prove may_precede(problem, dues, last, placed)
+    prove every task in too_late {
+      deadlines[task] < now and is_needed_before(problem, task, now)
+    }
+
+    prove every entry in on_time.items() { dues[entry.1] <= dues[last] }
+    proof sorted_tail_grows(problem, dues, last, placed)
     tail.push(last)
     now -= problem.tasks[last].duration
+    spec placed = [last] + placed
   }
 
   tail.reverse()
@@ -60,13 +87,52 @@ fn tightened_dues(problem: Problem) -> List<Int> {
 
 pub spec fn is_by_due_time(problem: Problem, order: [Int]) -> Bool {
   any dues: List<Int> {
-    are_tightened(problem, dues, 0) and is_sorted_by(dues, order)
+    are_tightened(problem, dues, 0) and is_sorted_by(problem, dues, order)
   }
 }
 
-pub spec fn is_sorted_by(dues: [Int], order: [Int]) -> Bool {
-  (every task in order { 0 <= task < dues.size }) and every i in 0..order.size {
-    every j in 0..i { dues[order[j]] <= dues[order[i]] }
+pub spec fn is_sorted_by(problem: Problem, dues: [Int], order: [Int]) -> Bool {
+  order.size == problem.tasks.size and ends_sorted(problem, dues, order)
+}
+
+spec fn ends_sorted(problem: Problem, dues: [Int], tail: [Int]) -> Bool {
+  (every task in tail { 0 <= task < dues.size }) and every i in 0..tail.size {
+    every j in 0..i { goes_ahead(problem, dues, tail[j], tail, i) }
+  }
+}
+
+spec fn may_precede(problem: Problem, dues: [Int], task: Int, tail: [Int]) -> Bool {
+  0 <= task < dues.size and every at in 0..tail.size { goes_ahead(problem, dues, task, tail, at) }
+}
+
+// A task only goes ahead of one that's due sooner if it's needed before that one finishes.
+spec fn goes_ahead(problem: Problem, dues: [Int], task: Int, tail: [Int], at: Int) -> Bool {
+  0 <= task < dues.size
+    and 0 <= at < tail.size
+    and 0 <= tail[at] < dues.size
+    and (dues[task] <= dues[tail[at]]
+      or is_needed_before(problem, task, problem.end - time_for(problem, tail[at + 1..])))
+}
+
+proof fn sorted_tail_grows(problem: Problem, dues: [Int], last: Int, tail: [Int]) {
+  require ends_sorted(problem, dues, tail), may_precede(problem, dues, last, tail)
+  claim ends_sorted(problem, dues, [last] + tail)
+  claim every task in 0..dues.size {
+    if may_precede(problem, dues, task, tail)
+        and (dues[task] <= dues[last]
+          or is_needed_before(problem, task, problem.end - time_for(problem, tail))) {
+      may_precede(problem, dues, task, [last] + tail)
+    }
+  }
+
+  longer = [last] + tail
+  prove longer[1..] == tail
+  prove every at in 1..longer.size {
+    every task in 0..dues.size {
+      goes_ahead(problem, dues, task, longer, at) == goes_ahead(problem, dues, task, tail, at - 1)
+    }
+  } by {
+    prove longer[at + 1..] == tail[at..]
   }
 }
 

@@ -166,7 +166,7 @@ proof fn durations_add_up(slots: [Slot], start: Int, tasks: [Task], count: Int) 
   require is_schedule(slots, start), 0 <= count <= slots.size < tasks.size
   require every job, slot in slots { tasks[job].duration == slot.job.duration }
   decreases count
-  claim tasks[..count].sum(task => task.duration) == end_of(slots[..count], start)
+  claim start + tasks[..count].sum(task => task.duration) == end_of(slots[..count], start)
 
   if count > 0 { durations_add_up(slots, start, tasks, count - 1) }
 }
