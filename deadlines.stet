@@ -42,6 +42,9 @@ pub fn solve(jobs: [Job], goal: Goal, budget: Steps = default_budget) -> Plan fa
     }
   }
 
+  // No Plan has a firm job late, and a list is only overbooked if every order would.
+  claim if fails :overbooked(_, _) { not plan.can_be_planned(jobs, 0) }
+
   // No plan of these jobs has a smaller worst lateness.
   claim if succeeds and goal is :worst_lateness {
     result.is_optimal() and every other: Plan {

@@ -1,11 +1,14 @@
 // Works out what firm due times ask of the other tasks, and whether they can all be kept.
 import ./input { Job, Refusal }
+import ./orders { are_positions, time_for }
 import ./problem { Problem }
 
 const no_deadline = Int.max_value()
 
 // Refuses the jobs if no order has all the firm ones on time.
 pub fn check_not_overbooked(jobs: [Job], problem: Problem) {
+  claim if fails { fails :overbooked(_, _) and is_overbooked(problem) }
+
   if not problem.has_firm() { return }
   deadlines = needed_by(problem)
   missed = first_missed(problem, deadlines) else return
@@ -40,13 +43,39 @@ pub fn needed_by(problem: Problem) -> List<Int> {
 
 // Returns the earliest deadline by which the tasks that are needed by then can't be finished.
 fn first_missed(problem: Problem, deadlines: [Int]) -> Int? {
+  proved require are_needed(problem, deadlines)
+  claim result is none or is_overbooked(problem)
+
+  order = problem.order_by(task => deadlines[task])
+  prove are_positions(order, problem.tasks.size)
   var now = 0
-  for task in problem.order_by(each => deadlines[each]) {
+  for at, task in order {
+    invariant now == time_for(problem, order[..at])
+
     now += problem.tasks[task].duration
-    if now > deadlines[task] { return deadlines[task] }
+    prove now == time_for(problem, order[..at + 1])
+    if now > deadlines[task] {
+      prove every earlier in order[..at + 1] { deadlines[earlier] < now }
+      spec first = Work { tasks: order[..at + 1] }
+      prove overruns(problem, first.tasks)
+      return deadlines[task]
+    }
   }
 
   none
+}
+
+pub spec data Work { tasks: List<Int> }
+
+pub spec fn is_overbooked(problem: Problem) -> Bool {
+  any work: Work { overruns(problem, work.tasks) }
+}
+
+// Whether each of these tasks is needed before there's been time to do them all.
+pub spec fn overruns(problem: Problem, tasks: [Int]) -> Bool {
+  tasks.size > 0
+    and are_positions(tasks, problem.tasks.size)
+    and every task in tasks { is_needed_before(problem, task, time_for(problem, tasks)) }
 }
 
 // Whether a task has to finish before this time, for a firm task to be on time.

@@ -8,7 +8,7 @@ import ./input { Goal, Job, Refusal }
 import ./method { Method }
 import ./orders
 import ./promising
-import ./replanning
+import ./replanning { is_carried_over, is_valid_report, jobs_left }
 import ./safety { can_finish_by, is_valid_job, is_valid_request }
 import ./solving
 
@@ -32,7 +32,7 @@ pub type Plan {
   claim has_unique_names(@slots) and waits_for_predecessors(@slots)
   claim is_cost_of(@cost, @slots, @goal)
   claim has_firm_on_time(@slots)
-  claim @start >= 0
+  claim @start >= 0 and every slot in @slots { slot.start >= @start }
 
 // Whether it's known that no order costs less.
 pub fn Plan.is_optimal(self) -> Bool {
@@ -121,8 +121,44 @@ pub fn Plan.replan(
   release: [Text] = [],
   budget: Steps = default_budget,
 ) fails Refusal {
+  claim if fails { identical(self, old self) }
+  claim if now < old @start { fails :before_start(start) and start == old @start }
+  claim if not is_valid_report(old @slots, done, release) { fails }
+  claim if succeeds {
+    @start == now and @goal == old @goal and every slot in @slots { slot.start >= now }
+  }
+
+  // Each unfinished job is kept, and no other. No plan has a name twice.
+  claim if succeeds {
+    every slot in old @slots {
+      done.has(slot.job.name)
+        or any kept in @slots { is_carried_over(slot.job, kept.job, done, release) }
+    }
+  }
+
+  claim if succeeds {
+    every kept in @slots {
+      any slot in old @slots { is_carried_over(slot.job, kept.job, done, release) }
+    }
+  }
+
+  // What's left is refused or solved as `solve` would, with just the budget that was given.
+  claim if now >= old @start and jobs_left(old @slots, done, release) returns left {
+    (if input.is_well_formed(left, old @goal, now) {
+      succeeds or fails :cycle(_) | :overbooked(_, _)
+    } else {
+      fails
+    }) and if fails :overbooked(_, _) { not can_be_planned(left, now) }
+  }
+
+  claim if succeeds {
+    any solving.solve_from(_, _, _, given) returned made {
+      given == budget and identical(made, self)
+    }
+  }
+
   if now < @start { fail :before_start(@start) }
-  self = solving.solve_from(now, replanning.jobs_left(@slots, done, release), @goal, budget)
+  self = solving.solve_from(now, jobs_left(@slots, done, release), @goal, budget)
 }
 
 // Makes the plan that runs the jobs in this order, which lists their positions. It panics if the
@@ -142,14 +178,15 @@ pub fn make_plan(jobs: [Job], order: [Int], start: Int, goal: Goal, method: Meth
 fn lay_out(jobs: [Job], order: [Int], start: Int) -> List<Slot> {
   proved require start >= 0 and every job in jobs { job.duration >= 0 }
   claim is_layout(result, start, jobs, order) and never_overlap(result)
+  claim every slot in result { slot.start >= start }
 
   var slots = List<Slot>(), now = start
   for done, at in order {
     invariant is_layout(slots, start, jobs, order[..done])
       and now == start + time_for(jobs, order[..done])
     invariant now == safety.end_of(slots, start)
-      and now >= 0
-      and every slot in slots { slot.finish <= now }
+      and now >= start
+      and every slot in slots { slot.start >= start and slot.finish <= now }
 
     job = jobs[at]
     prove now + job.duration == start + time_for(jobs, order[..done + 1])
@@ -207,6 +244,11 @@ pub spec fn has_exactly(slots: [Slot], jobs: [Job]) -> Bool {
   }
 }
 
+// Whether some order of the jobs keeps their precedence and has the firm ones on time.
+pub spec fn can_be_planned(jobs: [Job], start: Int) -> Bool {
+  any other: Plan { has_exactly(other.slots, jobs) and other.start == start }
+}
+
 pub spec fn is_schedule(slots: [Slot], start: Int) -> Bool {
   start >= 0
     and has_true_times(slots, start)
@@ -252,7 +294,7 @@ spec fn never_overlap(slots: [Slot]) -> Bool {
   }
 }
 
-spec fn has_unique_names(slots: [Slot]) -> Bool {
+pub spec fn has_unique_names(slots: [Slot]) -> Bool {
   every i, slot in slots {
     every j in 0..i { slots[j].job.name != slot.job.name }
   }

@@ -39,6 +39,7 @@ pub type Problem {
 pub fn Problem.new(jobs: [Job], goal: Goal, start: Int = 0) -> Problem {
   proved require start >= 0
   claim if is_well_formed(jobs, goal, start) { succeeds or fails :cycle(_) } else { fails }
+  claim never fails :overbooked(_, _)
   claim if succeeds { result.goal == goal and result.stands_for(jobs, start) }
 
   check_numbers(jobs, goal, start)

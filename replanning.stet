@@ -1,16 +1,26 @@
 // Works out which jobs are left to plan, once some are finished or released.
 import ./input { Job, Refusal }
-import ./plan { Slot }
+import ./plan { Slot, has_unique_names }
+import ./safety { are_known }
 
 // Returns the unfinished jobs, in the plan's order.
 pub fn jobs_left(slots: [Slot], done: [Text], release: [Text]) -> List<Job> {
-  positions = positions_by_name(slots)
-  for name in done + release {
-    if not positions.has(name) { fail Refusal.unknown_job(name) }
-  }
+  proved require has_unique_names(slots)
+  claim succeeds == is_valid_report(slots, done, release)
+  claim if fails { fails :unknown_job(_) | :out_of_order(_) }
+  claim if succeeds { are_carried_over(slots, result, done, release) }
 
+  positions = positions_by_name(slots)
+  check_known(done, positions)
+  check_known(release, positions)
+
+  prove are_known(slots, done) and are_known(slots, release)
   finished = Set.of(done)
-  for name in done {
+  for at, name in done {
+    invariant every slot in slots {
+      if done[..at].has(slot.job.name) { may_be_done(slot.job, done) }
+    }
+
     if not slots[positions[name]].job.after.all(earlier => finished.has(earlier)) {
       fail Refusal.out_of_order(name)
     }
@@ -18,7 +28,9 @@ pub fn jobs_left(slots: [Slot], done: [Text], release: [Text]) -> List<Job> {
 
   released = Set.of(release)
   var left = List<Job>()
-  for slot in slots {
+  for at, slot in slots {
+    invariant are_carried_over(slots[..at], left, done, release)
+
     job = slot.job
     if finished.has(job.name) { continue }
     left.push(Job {
@@ -32,7 +44,56 @@ pub fn jobs_left(slots: [Slot], done: [Text], release: [Text]) -> List<Job> {
 }
 
 fn positions_by_name(slots: [Slot]) -> Map<Text, Int> {
+  proved require has_unique_names(slots)
+  claim every name, at in result { 0 <= at < slots.size and slots[at].job.name == name }
+  claim every at, slot in slots { result.get(slot.job.name) == at }
+
   var positions = Map<Text, Int>()
-  for at, slot in slots { positions[slot.job.name] = at }
+  for at, slot in slots {
+    invariant every name, known in positions { 0 <= known < at and slots[known].job.name == name }
+    invariant every known in 0..at { positions.get(slots[known].job.name) == known }
+
+    positions[slot.job.name] = at
+  }
+
   positions
+}
+
+fn check_known(names: [Text], positions: Map<Text, Int>) {
+  claim succeeds == every name in names { positions.has(name) }
+
+  for name in names {
+    if not positions.has(name) { fail Refusal.unknown_job(name) }
+  }
+}
+
+// Each name is in the plan, and no finished job waits for one that isn't finished.
+pub spec fn is_valid_report(slots: [Slot], done: [Text], release: [Text]) -> Bool {
+  are_known(slots, done) and are_known(slots, release) and every slot in slots {
+    if done.has(slot.job.name) { may_be_done(slot.job, done) }
+  }
+}
+
+spec fn may_be_done(job: Job, done: [Text]) -> Bool {
+  every name in job.after { done.has(name) }
+}
+
+// The job is unfinished, and is the same but for a release and the links to finished jobs.
+pub spec fn is_carried_over(job: Job, kept: Job, done: [Text], release: [Text]) -> Bool {
+  not done.has(job.name)
+    and kept.name == job.name
+    and kept.duration == job.duration
+    and kept.due == job.due
+    and kept.weight == job.weight
+    and kept.firm == (job.firm and not release.has(job.name))
+    and kept.after == job.after.filter(name => not done.has(name))
+}
+
+spec fn are_carried_over(slots: [Slot], left: [Job], done: [Text], release: [Text]) -> Bool {
+  (every slot in slots {
+    done.has(slot.job.name) or any kept in left { is_carried_over(slot.job, kept, done, release) }
+  })
+    and every kept in left {
+      any slot in slots { is_carried_over(slot.job, kept, done, release) }
+    }
 }

@@ -3,8 +3,9 @@ import ./budget { Budget, Steps }
 import ./choice
 import ./firm
 import ./input { Goal, Job, Refusal, is_well_formed }
-import ./plan { Plan, has_exactly, make_plan }
+import ./plan { Plan, can_be_planned, has_exactly, make_plan }
 import ./problem { Problem }
+import ./proofs/any_plan
 import ./proofs/worst_lateness
 
 // Solves the jobs as work that begins at `start`.
@@ -26,6 +27,12 @@ pub fn solve_from(start: Int, jobs: [Job], goal: Goal, budget: Steps) -> Plan fa
     }
   }
 
+  claim if succeeds {
+    every slot in result.slots { jobs.has(slot.job) }
+  }
+
+  claim if fails :overbooked(_, _) { not can_be_planned(jobs, start) }
+
   claim if succeeds and goal is :worst_lateness {
     result.is_optimal() and every other: Plan {
       if has_exactly(other.slots, jobs) and other.start == start and other.goal == goal {
@@ -38,6 +45,7 @@ pub fn solve_from(start: Int, jobs: [Job], goal: Goal, budget: Steps) -> Plan fa
   claim choice.find_order.calls.size <= 1
 
   whole = Problem(jobs, goal, start)
+  proof any_plan.none_is_overbooked(jobs, whole)
   firm.check_not_overbooked(jobs, whole)
   var steps = Budget(budget)
   found = choice.find_order(whole, edit steps)

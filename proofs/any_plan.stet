@@ -1,5 +1,5 @@
 // What every plan of some jobs has to do, whatever its order. A Plan has its firm jobs on time.
-import ../firm { is_needed_before }
+import ../firm { Work, is_needed_before, is_overbooked, overruns }
 import ../input { Job }
 import ../orders { are_positions, time_for }
 import ../plan { Plan, Slot, has_exactly }
@@ -35,6 +35,32 @@ pub proof fn meets_need(jobs: [Job], problem: Problem, other: Plan, task: Int, t
       jobs[problem.tasks[next].job],
       other.start + time - 1,
     )
+  }
+}
+
+pub proof fn none_is_overbooked(jobs: [Job], problem: Problem) {
+  claim every other: Plan {
+    if is_plan_for(jobs, problem, other) { not is_overbooked(problem) }
+  } by {
+    prove every work: Work { not overruns(problem, work.tasks) } by {
+      never_overruns(jobs, problem, other, work.tasks)
+    }
+  }
+}
+
+proof fn never_overruns(jobs: [Job], problem: Problem, other: Plan, tasks: [Int]) {
+  require is_plan_for(jobs, problem, other)
+  claim not overruns(problem, tasks)
+
+  if overruns(problem, tasks) {
+    work = time_for(problem, tasks)
+    prove every task in tasks {
+      is_done_by(other, jobs[problem.tasks[task].job], other.start + work - 1)
+    } by {
+      meets_need(jobs, problem, other, task, work)
+    }
+
+    first_is_soonest(jobs, problem, other, tasks, other.start + work - 1)
   }
 }
 
