@@ -24,21 +24,60 @@ fn main() {
 }
 ```
 
-Times are whole numbers in any one unit, and work starts at 0. Lateness is finish minus due time, so it's negative for an early job. demo/main.stet is a longer example, which `stet build demo/main.stet -o tmp/demo && tmp/demo` builds and runs.
+Times are whole numbers in any one unit, and work starts at 0 until you plan again. Lateness is finish minus due time, so it's negative for an early job. demo/main.stet is a longer example, which `stet build demo/main.stet -o tmp/demo && tmp/demo` builds and runs.
 
 | Call | What it does |
 |-|-|
-| `solve(jobs, goal, budget)` | Returns a `Plan`, with its `slots` in order, its `cost` and its `method`. The budget is optional. |
+| `solve(jobs, goal, budget)` | Returns a `Plan`, with its `slots` in order, its `start`, its `cost` and its `method`. The budget is optional. |
 | `plan.is_optimal()` | Says whether an exact method applied or the search finished. |
 | `plan.promise(duration, after)` | Returns the earliest due time for a new job that leaves every on-time job on time. `after` is optional. |
 | `plan.add(job)` | Adds a job so that it's on time and no on-time job becomes late, or else fails with `:too_soon(earliest)`. Jobs that were already late may get later. |
+| `plan.replan(now, done, release, budget)` | Solves the unfinished jobs afresh, as work that starts at `now`. Only `now` is required. |
 
-**Keep a promise with `add`.** Calling `solve` again minimizes the goal afresh, and may give up a job that was on time.
+**Add a promise as a firm job.** `promise` and `add` protect every on-time job. But `solve` and `replan` minimize the goal afresh, and may give up any job that isn't firm.
 
 The calls fail with a `Refusal` for a repeated or unknown name, a cycle, a negative duration or weight, or numbers whose sums might not fit in an Int. If `add` would refuse a duration as too large, so does `promise`.
 
+## Firm jobs, and planning again
+A job with `firm: true` is never late. The goal is minimized over just the orders that have every firm job on time, and "optimal" means best among those. If there's such an order you get one, even with a budget of 0. Here is a day with a firm promise:
+
+```stet
+import shop/deadlines { Job }
+
+fn main() {
+  jobs = [
+    Job { name: "banner", duration: 50, due: 60, firm: true },
+    Job { name: "thesis", duration: 30, due: 75 },
+    Job { name: "binding", duration: 15, due: 70, weight: 5, after: ["thesis"] },
+  ]
+
+  var plan = deadlines.solve(jobs, :weighted_delay)
+  Console.print("{plan.promise(25)}")  // 75, so it's safe to promise menus by 95
+  plan.add(Job { name: "menus", duration: 25, due: 95, firm: true })
+
+  // The banner runs 5 over. The binding is costly, but the promise holds.
+  plan.replan(55, done: ["banner"])
+  Console.print(plan.order().join(", "))  // menus, thesis, binding
+
+  // The printer jams until 75, which is too late for the menus.
+  plan.replan(75) catch :overbooked(names, short_by) {
+    Console.print("{names.join(", ")} would be {short_by} late")  // menus would be 5 late
+    plan.replan(75, release: names)
+  }
+
+  Console.print(plan.order().join(", "))  // thesis, binding, menus
+}
+```
+
+If no order has every firm job on time, the call fails with `:overbooked(names, short_by)`. That's for the earliest firm due time that can't be met. `names` are the firm jobs due by then, sorted, and `short_by` is how long they overrun it, with all that they wait for. Every other refusal comes first.
+
+In `replan`, the jobs named in `done` leave the plan and the others' `after`, and their names are forgotten. They needn't be the first jobs. Those named in `release` stop being firm for good. Each job that's left needs its whole duration, and due times stay as they are. `plan.start` becomes `now`, and promises and added jobs count from it. A refusal leaves the plan as it was. Before those of `solve`, they are:
+1. `:before_start(start)`, if `now` is before `plan.start`;
+2. `:unknown_job(name)`, for the first name in `done`, or else in `release`, that isn't in the plan;
+3. `:out_of_order(name)`, for the first job in `done` that waits directly for one that isn't.
+
 ## Which method it uses
-It first sets aside the jobs that cost nothing at the end, and then looks at the shape of the rest.
+It first sets aside the jobs that cost nothing at the end, unless they're firm and would be late there, and then looks at the shape of the rest.
 
 | Goal | Shape | `plan.method` |
 |-|-|-|
@@ -57,37 +96,54 @@ It first sets aside the jobs that cost nothing at the end, and then looks at the
 
 For the last two goals, a job that every other waits for, or that waits for all the others, has no choice of place, even if the waiting is through others. There may be several in a row, and at both ends. If no exact method fits with those jobs in, the rest is solved as a list of its own that starts when the first jobs end. The fixed jobs' lateness still counts, so `:earliest_due_first` can then mean that only they are late.
 
+Worst lateness, `:moore_hodgson` and `:assignment` are exact whatever is firm, also between jobs that have to be first or last. Any other method counts if its order happens to have the firm jobs on time, and otherwise the list is searched.
+
 `:moore_hodgson`, `:smith_ratio` and `:agreeable_order` also apply with precedence, if their order happens to keep it. The methods that aren't budgeted take a few seconds at most for a million jobs, as do `promise` and `add`.
 
 The budget counts steps and not time, so the same call always gives the same plan. The default, 100 million, takes about a second for up to 10,000 jobs, and about ten for a million. On random jobs, that was usually enough for the search to finish 30 jobs, the decomposition 100 and the assignment 300. It's always enough for `:common_due` on 100 jobs with durations up to 100. That method's price is about n² times the work before the due time or after it, whichever is less. If the budget can't pay that, or its table would take over 64 MiB, the list is searched with the whole budget. If the budget runs out, you get the best order found, which isn't called optimal. A larger budget also takes more memory.
 
 ## What's proved and what's tested
 ### Every plan
-**Proved:** jobs run back to back from time 0, each for its whole duration, and never overlap. Each lateness, and the cost, is the true one for that order. `solve` refuses a list with a repeated or unknown name, a negative duration or weight, or a time or cost that wouldn't fit in an Int if each job came last. It refuses no other list, except as a cycle.
+**Proved:** jobs run back to back from the plan's start, each for its whole duration, and never overlap. Each lateness, and the cost, is the true one for that order. `solve` refuses a list with a repeated or unknown name, a negative duration or weight, or a time or cost that wouldn't fit in an Int if each job came last. It refuses no other list, except as a cycle or as overbooked.
 
-**Checked on every call of `solve`,** by checks that are proved to be enough: the plan has each of your jobs exactly once, and none starts before its predecessors finish. A bug in a method would panic, and not return a wrong plan.
+**Checked on every call of `solve` and `replan`,** by checks that are proved to be enough: the plan has each of your jobs exactly once, none starts before its predecessors finish, and no firm job is late. A bug in a method would panic, and not return a wrong plan.
 
-**Only tested:** that a cycle which `solve` reports is a real one, that a refusal names the right fault, and that `solve` doesn't panic or overflow, even near the limits of Int.
+**Only tested:** that a cycle which `solve` reports is a real one, that a refusal names the right fault, and that `solve` and `replan` don't panic or overflow, even near the limits of Int.
+
+### Firm jobs
+**Proved:** no plan has a firm job late. For `solve` and `replan` that rests on the check above, and `add` needs no check. `solve` and `replan` fail with `:overbooked` only if no order has every firm job on time.
+
+**Only tested:** that you get a plan whenever there is such an order, and `:overbooked` whenever there's none, and never a panic in place of either. So are the names and the overrun that it reports.
+
+### Planning again
+**Proved,** given the checks above:
+- The new plan has each unfinished job exactly once, and no other. Each is as it was, but for a release and its links to finished jobs.
+- It has the same goal, its start is `now`, and no job starts before that.
+- It's made by the same code as `solve`'s, with the budget that you gave, so what's said below of "optimal" and the budget holds for it too.
+- `replan` refuses a time before the start, a name that isn't in the plan, and a finished job that waits for an unfinished one. Otherwise it refuses the jobs that are left just for the reasons that `solve` has, counted from `now`.
+- A `replan` that's refused changes nothing.
+
+**Only tested:** which refusal and which name you get for a fault in `done` or `release`.
 
 ### Promises
 **Proved,** for any number of jobs and of names in `after`. safety.stet defines the terms.
 - `promise` gives the earliest safe time. Some order finishes the new job by then and leaves every on-time job on time, and no order does that sooner.
 - `promise` refuses only a negative duration, an unknown name, or a duration that could make a time or the cost too large if each late job came last.
 - `add` accepts the promised time, or any later one, if the job has a new name and a weight that isn't negative. For an earlier time, it fails with `:too_soon` and the promised one.
-- After `add`, the plan has each job once and keeps their precedence. The new job is on time, and so is every job that was. The goal is the same, and the plan isn't called optimal.
+- After `add`, the plan has each job once and keeps their precedence. The new job is on time, and so is every job that was. The goal and the start are the same, and the plan isn't called optimal.
 - An `add` that's refused changes nothing, and neither call panics, short of running out of memory.
 
 **Only tested:** that they finish, on up to 100,000 jobs, and that `add` leaves the others in their order if the new job fits between them, and puts it in the last such place.
 
 ### The label "optimal"
 **Proved:**
-- For `:worst_lateness`, the plan from `solve` is called optimal, and no plan of the same jobs costs less.
+- For `:worst_lateness`, the plan from `solve` is called optimal, and no plan of the same jobs with the same start costs less, whatever is firm.
 - For the other goals, a plan is called optimal only if an exact method gave an answer and the test for its shape passed, or the exhaustive search came back from every choice that it made, and the budget never cut it short. That may be for the rest of the list, without the jobs that were set aside or fixed. For `:common_due`, the test is weighted delay, no precedence and one due time.
 - The jobs that are found to have to be first or last have those places in every order that keeps the precedence.
 
-**Only tested:** that such a plan really has the fewest late jobs or the least weighted delay, and that each shape gets its exact method. That includes `:common_due`'s table, setting jobs aside and putting them back, and which choices the search may skip. It also includes that every fixed job is found, that the rest is solved as it would be alone from when the first jobs end, and the single pass that takes out many rounds of last jobs. The costs are compared with:
-- exhaustive answers, on up to 9 jobs of any shape, 10 with series-parallel precedence, and 13 with jobs that have to be first or last;
-- exact answers on 30 to 100 jobs that form three linked chains, or are copies of four kinds;
+**Only tested:** that such a plan really has the fewest late jobs or the least weighted delay, and that each shape gets its exact method. That includes how `:moore_hodgson`, the assignment and the search work around firm jobs, `:common_due`'s table, setting jobs aside and putting them back, and which choices the search may skip. It also includes that every fixed job is found, that the rest is solved as it would be alone from when the first jobs end, and the single pass that takes out many rounds of last jobs. The costs are compared with:
+- exhaustive answers, on up to 9 jobs of any shape, with and without firm ones, 10 with series-parallel precedence, and 13 with jobs that have to be first or last;
+- exact answers on 30 to 100 jobs that form three linked chains, or are copies of four kinds, and on up to 65 in chains with firm ones;
 - each other, for the search, the assignment, the decomposition and `:common_due`, on 30 unlinked jobs of one duration, one weight or one due time.
 
 ### The budget
@@ -95,6 +151,6 @@ The budget counts steps and not time, so the same call always gives the same pla
 - `solve` starts with just the budget that you gave. No method makes or copies one, or ends with more steps than it got.
 - A share that's lent can pay for just what was lent, and the lender loses just what was spent. That's for one payment, and a share of a share is only tested.
 - Each budgeted method pays for the main work of its inner loop: the assignment for each price, the decomposition for each comparison of a job with a part's longest, `:common_due` for each cell of its tables, the exhaustive search for each choice and each link that its bound follows, and the local search for each price of a move and each fresh start.
-- `:common_due` spends nothing unless it gives an answer, so the search then has all the steps that it had. It starts no table whose size, as it reckons it, is over its limit.
+- `:common_due` spends nothing unless it finds an order, so the search has all the steps that it had, unless that order is turned down. It starts no table whose size, as it reckons it, is over its limit.
 
-**Only tested:** that the default budget pays for `:common_due` on 100 jobs with durations up to 100, and that the work around those loops stays in proportion, so that `solve` stops soon after the budget is spent. test/scale.stet runs 100,000 jobs and prints the times, but sets no limit on them.
+**Only tested:** that the default budget pays for `:common_due` on 100 jobs with durations up to 100, and that the work around those loops stays in proportion, so that `solve` stops soon after the budget is spent. test/scale.stet runs 100,000 jobs, with and without firm ones, and prints the times, but sets no limit on them.
