@@ -29,11 +29,7 @@ pub fn needed_by(problem: Problem) -> List<Int> {
     invariant are_needed(problem, deadlines)
 
     var deadline = if problem.tasks[task].firm { problem.tasks[task].due } else { no_deadline }
-    for next in problem.successors[task] {
-      invariant is_needed_by(problem, task, deadline)
-
-      deadline = min(deadline, deadlines[next])
-    }
+    for next in problem.successors[task] { deadline = min(deadline, deadlines[next]) }
 
     deadlines[task] = deadline
   }

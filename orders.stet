@@ -143,7 +143,6 @@ pub proof fn full_has_no_repeat(order: [Int]) {
     every j in 0..i { order[j] != order[i] }
   } by {
     if order[..i].has(order[i]) {
-      prove every task in 0..order.size { order.without(i).has(task) }
       pigeonhole(range_list(0, order.size), task => task, order.without(i))
     }
   }

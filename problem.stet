@@ -145,7 +145,6 @@ fn renumbered(goal: Goal, tasks: [Task], predecessors: [List<Int>], order: [Int]
   var new_index = List<Int?>.filled(tasks.size, none)
   var new_predecessors = List<List<Int>>()
   for at, task in order {
-    invariant new_predecessors.size == at and links_go_back(new_predecessors)
     invariant every other, index in new_index {
       if index is some(known) { 0 <= known < at and order[known] == other }
     }

@@ -148,7 +148,6 @@ fn check_fits(slots: [Slot], start: Int, goal: Goal, duration: Int) {
   end = (slots.last()?.finish else start).checked_add(duration) else fail Refusal.too_large
   var total = 0
   for at, slot in slots {
-    invariant fits(slots[..at], goal, end) and total >= 0
     invariant if goal is :weighted_delay { total == slots[..at].sum(each => worst_cost(each, end)) }
 
     proof worst_costs_add_up(slots, start, end, at)

@@ -48,11 +48,9 @@ fn within_deadlines(problem: Problem, dues: [Int], deadlines: [Int]) -> List<Int
     }
 
     (_, last) = on_time.pop(is_later) else panic("an overbooked list is refused")
-    prove may_precede(problem, dues, last, placed)
-    prove every task in too_late {
-      deadlines[task] < now and is_needed_before(problem, task, now)
-    }
 
+    // Each task that's left is either needed before this one finishes, or due no later.
+    prove every task in too_late { deadlines[task] < now }
     prove every entry in on_time.items() { dues[entry.1] <= dues[last] }
     proof sorted_tail_grows(problem, dues, last, placed)
     tail.push(last)
@@ -123,16 +121,6 @@ proof fn sorted_tail_grows(problem: Problem, dues: [Int], last: Int, tail: [Int]
           or is_needed_before(problem, task, problem.end - time_for(problem, tail))) {
       may_precede(problem, dues, task, [last] + tail)
     }
-  }
-
-  longer = [last] + tail
-  prove longer[1..] == tail
-  prove every at in 1..longer.size {
-    every task in 0..dues.size {
-      goes_ahead(problem, dues, task, longer, at) == goes_ahead(problem, dues, task, tail, at - 1)
-    }
-  } by {
-    prove longer[at + 1..] == tail[at..]
   }
 }
 

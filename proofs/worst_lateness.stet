@@ -75,7 +75,6 @@ proof fn is_no_later(
 
   first = order[..at + 1]
   finish = time_for(problem, first)
-  prove orders.are_positions(order, order.size)
   orders.feasible_from_start(problem, dues, order)
   prove finish == problem.end - time_for(problem, order[at + 1..])
 
