@@ -1,18 +1,19 @@
 # Notes
 
 ## Open questions about the spec
-None.
+- Should `replan` carry on if that costs no more, but makes a firm job late? The ticket on keeping the order compares the goal alone, and doesn't mention firm jobs. Rule 8 outranks it, so the plan then takes the fresh order, even at a higher cost. Releasing the job lets it carry on.
 
 ## Rules that must always hold
 1. Each of my jobs is in the plan exactly once, and no two overlap.
 2. No job starts before the jobs that it waits for have finished.
-3. The lateness and the cost that I'm told are the true ones for that order.
+3. The lateness and the cost that I'm told are the true ones for the order that I get, whether it's kept or fresh.
 4. If my order is called optimal, no other order that keeps the firm jobs on time does better.
 5. Adding a job at its promised time gets it done by then, and never makes an on-time job late.
 6. No earlier time could have been promised safely.
 7. However hard my problem is, and however large my times are, solving stops at my budget, and I still get a usable order.
 8. A firm job is never late in any plan that I'm given, and I'm told that I'm overbooked only if no order could keep them all.
 9. Planning again keeps every unfinished job exactly once, and starts nothing before now. If it's refused, my plan is unchanged.
+10. Planning again never changes my order for nothing: only for a lower cost, or to keep a firm job on time.
 
 ## Other rules
 - Weighted delay is weight times lateness, over the late jobs. Finishing early earns nothing.
@@ -37,4 +38,6 @@ None.
 - A promise reserves nothing until its job is added.
 - If a new job fits between the others as they are, `add` puts it in the last such place. It only reorders them where there's none.
 - `:overbooked` names every firm job that's due by that time, ties included, and none that's only waited for. The names are sorted by their bytes.
-- `replan` lists the unfinished jobs in the plan's order, which settles ties, and solves them afresh. If its budget runs out, the new order can cost more than carrying on with the old one would.
+- `replan` lists the unfinished jobs in the plan's order, which settles ties within a method, and solves them afresh. Its refusals all come from before it looks at carrying on.
+- Carrying on is the unfinished jobs in the plan's order, back to back from `now`. `replan` does that if it has the firm jobs on time and costs no more than the fresh order, by the goal alone. Comparing them takes nothing from the budget.
+- After `replan`, `plan.method` is that of solving afresh, even if the order is kept. So a small budget can leave an optimal order as it was, but no longer called optimal.
