@@ -32,7 +32,7 @@ Times are whole numbers in any one unit, and work starts at 0 until you plan aga
 | `plan.is_optimal()` | Says whether an exact method applied or the search finished. |
 | `plan.promise(duration, after)` | Returns the earliest due time for a new job that leaves every on-time job on time. `after` is optional. |
 | `plan.add(job)` | Adds a job so that it's on time and no on-time job becomes late, or else fails with `:too_soon(earliest)`. Jobs that were already late may get later. |
-| `plan.replan(now, done, release, budget)` | Solves the unfinished jobs afresh, as work that starts at `now`. Only `now` is required. |
+| `plan.replan(now, done, release, budget)` | Plans the unfinished jobs as work that starts at `now`, and keeps their order unless there's a reason to change it. Only `now` is required. |
 
 **Add a promise as a firm job.** `promise` and `add` protect every on-time job. But `solve` and `replan` minimize the goal afresh, and may give up any job that isn't firm.
 
@@ -75,6 +75,13 @@ In `replan`, the jobs named in `done` leave the plan and the others' `after`, an
 1. `:before_start(start)`, if `now` is before `plan.start`;
 2. `:unknown_job(name)`, for the first name in `done`, or else in `release`, that isn't in the plan;
 3. `:out_of_order(name)`, for the first job in `done` that waits directly for one that isn't.
+
+### When your order is kept
+`replan` solves afresh, and compares that with **carrying on**: the unfinished jobs, in the order that the plan has them, back to back from `now`. It keeps your order if carrying on has every firm job on time and costs no more. Otherwise you get the fresh order, which may cost more if that's what it takes to keep a firm job on time.
+
+Cost is the plan's goal alone, over the unfinished jobs, and a tie keeps your order. For `:worst_lateness`, finishing earlier is a gain even if no job is late. The comparison takes nothing from the budget, and happens with a budget of 0 too.
+
+Either way, the times, lateness and cost are those of the order that you get. `plan.method` and `plan.is_optimal()` are what solving afresh gave, since they say how much is known about the cost. So a kept order needn't be the one that its method would make.
 
 ## Which method it uses
 It first sets aside the jobs that cost nothing at the end, unless they're firm and would be late there, and then looks at the shape of the rest.

@@ -1,4 +1,5 @@
-// How an order was found, which decides whether it may be called optimal.
+// How an order was found, which decides whether it may be called optimal. A plan that kept its
+// order when it was planned again has the method of the fresh order, which cost no less.
 
 pub table Method     | is_optimal: Bool {
   // Earliest due time first, where a job is also due in time for those that wait for it.

@@ -111,9 +111,9 @@ pub fn Plan.add(edit self, job: Job) fails Refusal {
   self = Plan { cost: cost_of(slots, @goal), slots, start: @start, goal: @goal, method: :job_added }
 }
 
-// Solves the unfinished jobs afresh, for the same goal, as work that starts at `now`. Due times
-// stay as they are. The jobs named in `done` leave the plan, and those in `release` stop being
-// firm.
+// Solves the unfinished jobs afresh, for the same goal, as work that starts at `now`. It keeps
+// their order if that costs no more and has the firm jobs on time. Due times stay as they are. The
+// jobs named in `done` leave the plan, and those in `release` stop being firm.
 pub fn Plan.replan(
   edit self,
   now: Int,
@@ -153,12 +153,30 @@ pub fn Plan.replan(
 
   claim if succeeds {
     any solving.solve_from(_, _, _, given) returned made {
-      given == budget and identical(made, self)
+      given == budget
+        and @method == made.method
+        and @cost <= made.cost
+        and (identical(made, self)
+          or @order() == (old self).order().filter(name => not done.has(name)))
     }
   }
 
   if now < @start { fail :before_start(@start) }
-  self = solving.solve_from(now, jobs_left(@slots, done, release), @goal, budget)
+  left = jobs_left(@slots, done, release)
+  fresh = solving.solve_from(now, left, @goal, budget)
+  self = carry_on(left, fresh) else fresh
+}
+
+// Returns the plan that runs the jobs as they're listed, unless it has a firm job late or costs
+// more than their fresh plan. Solving has already refused jobs whose times or cost might not fit.
+fn carry_on(jobs: [Job], fresh: Plan) -> Plan? {
+  proved require every job in jobs { job.duration >= 0 and job.weight >= 0 }
+
+  slots = lay_out(jobs, List.filled_by(jobs.size, at => at), fresh.start)
+  cost = cost_of(slots, fresh.goal)
+  if cost > fresh.cost or has_firm_late(slots) { return none }
+  check_precedence(slots)
+  Plan { slots, cost, start: fresh.start, goal: fresh.goal, method: fresh.method }
 }
 
 // Makes the plan that runs the jobs in this order, which lists their positions. It panics if the
@@ -171,7 +189,7 @@ pub fn make_plan(jobs: [Job], order: [Int], start: Int, goal: Goal, method: Meth
   slots = lay_out(jobs, order, start)
   check_has_every_job(jobs, order)
   check_precedence(slots)
-  if slots.any(slot => slot.job.firm and slot.is_late()) { panic("firm jobs are on time") }
+  if has_firm_late(slots) { panic("firm jobs are on time") }
   Plan { cost: cost_of(slots, goal), slots, start, goal, method }
 }
 
@@ -225,6 +243,8 @@ fn check_precedence(slots: [Slot]) {
     if not done.add(slot.job.name) { panic("an order has each name once") }
   }
 }
+
+fn has_firm_late(slots: [Slot]) -> Bool { slots.any(slot => slot.job.firm and slot.is_late()) }
 
 fn cost_of(slots: [Slot], goal: Goal) -> Int {
   claim is_cost_of(result, slots, goal)

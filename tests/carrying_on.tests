@@ -1,0 +1,115 @@
+// Planning again keeps the order, unless there's a reason to change it.
+import deadlines { Goal, Job, Plan, solve }
+import ./model { job }
+
+// Solves a list of just the first job, and then adds the others.
+fn queue_of(jobs: [Job], goal: Goal) -> Plan {
+  var plan = solve(jobs[..1], goal)
+  for later in jobs[1..] { plan.add(later) }
+  expect plan.order() == jobs.map(j => j.name)
+  plan
+}
+
+fn cards_and_menus(goal: Goal) -> Plan {
+  queue_of([job("cards", 10, 100), job("menus", 10, 50)], goal)
+}
+
+fn behind_proofs(goal: Goal) -> Plan {
+  queue_of([job("proofs", 30, 10), job("cards", 10, 100), job("labels", 10, 60)], goal)
+}
+
+fn times(plan: Plan) -> List<(Text, Int, Int)> {
+  plan.slots.map(slot => (slot.job.name, slot.start, slot.finish))
+}
+
+test "a tie keeps the order, with the method of solving afresh" {
+  var plan = cards_and_menus(:weighted_delay)
+  plan.replan(0)
+  expect plan.order() == ["cards", "menus"] and plan.cost == 0
+  expect plan.is_optimal() and plan.method == :earliest_due_first
+}
+
+test "the order is kept until that would cost more" {
+  var kept = cards_and_menus(:weighted_delay), changed = cards_and_menus(:weighted_delay)
+  kept.replan(30)
+  expect times(kept) == [("cards", 30, 40), ("menus", 40, 50)] and kept.cost == 0
+  expect kept.start == 30 and kept.slots.map(slot => slot.lateness) == [-60, 0]
+
+  changed.replan(31)
+  expect times(changed) == [("menus", 31, 41), ("cards", 41, 51)] and changed.cost == 0
+}
+
+test "for worst lateness, being earlier is a gain" {
+  var plan = cards_and_menus(:worst_lateness)
+  plan.replan(0)
+  expect plan.order() == ["menus", "cards"] and plan.cost == -40
+}
+
+test "an order with a late job is kept for every goal" {
+  (goal, cost) = each((Goal.late_jobs, 1), (Goal.worst_lateness, 20), (Goal.weighted_delay, 20))
+  var plan = behind_proofs(goal)
+  plan.replan(0)
+  expect plan.order() == ["proofs", "cards", "labels"] and plan.cost == cost and plan.is_optimal()
+}
+
+test "only the unfinished jobs count" {
+  var kept = behind_proofs(each(Goal.late_jobs, Goal.weighted_delay))
+  kept.replan(30, done: ["proofs"])
+  expect times(kept) == [("cards", 30, 40), ("labels", 40, 50)] and kept.cost == 0
+
+  var changed = behind_proofs(:worst_lateness)
+  changed.replan(30, done: ["proofs"])
+  expect changed.order() == ["labels", "cards"] and changed.cost == -20
+}
+
+test "the others close up around a finished job" {
+  var kept = behind_proofs(:late_jobs), changed = behind_proofs(:late_jobs)
+  kept.replan(10, done: ["cards"])
+  expect times(kept) == [("proofs", 10, 40), ("labels", 40, 50)] and kept.cost == 1
+  expect kept.promise(5) == 15
+
+  changed.replan(21, done: ["cards"])
+  expect times(changed) == [("labels", 21, 31), ("proofs", 31, 61)] and changed.cost == 1
+}
+
+test "a budget of 0 doesn't lose what an earlier search found" {
+  jobs = List.filled_by(100, at => at + 1).map(i => {
+    after: List<Text> = if i % 3 == 0 { ["j{i - 1}"] } else { [] }
+    job("j{i}", 41 * i % 56 + 5, 20 + 413 * i % 2600, i % 7 + 1, after)
+  })
+
+  (goal, cost) = each((Goal.late_jobs, 13), (Goal.weighted_delay, 47_235))
+  var plan = solve(jobs, goal)
+  before = copy plan
+  plan.replan(0, budget: 0)
+  expect plan.slots == before.slots and before.cost == cost and plan.cost == cost
+  expect plan.method == :unfinished_search and not plan.is_optimal()
+}
+
+// At 10, carrying on would make the menus 5 late, and the fresh order makes the cards 10 late.
+fn with_firm_menus(goal: Goal) -> Plan {
+  queue_of([job("cards", 10, 20), Job { ..job("menus", 10, 25), firm: true }], goal)
+}
+
+test "the order changes to keep a firm job on time, even if that costs as much or more" {
+  (goal, cost) = each((Goal.late_jobs, 1), (Goal.worst_lateness, 10), (Goal.weighted_delay, 10))
+  var plan = with_firm_menus(goal)
+  plan.replan(10)
+  expect times(plan) == [("menus", 10, 20), ("cards", 20, 30)] and plan.cost == cost
+}
+
+test "a firm job that's just in time, or is released, lets the order stay" {
+  var in_time = with_firm_menus(each(Goal.all)), released = copy in_time
+  in_time.replan(5)
+  expect times(in_time) == [("cards", 5, 15), ("menus", 15, 25)]
+
+  released.replan(10, release: ["menus"])
+  expect times(released) == [("cards", 10, 20), ("menus", 20, 30)]
+  expect not released.slots.any(slot => slot.job.firm)
+}
+
+test "a list that's too large to solve afresh is refused, though carrying on would cost nothing" {
+  heavy = job("heavy", 10, 10, Int.max_value())
+  var plan = queue_of([heavy, job("cards", 10, 100)], :weighted_delay)
+  expect plan.replan(0) fails :too_large
+}
