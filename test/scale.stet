@@ -78,6 +78,14 @@ fn check_promises(label: Str, slots: [Slot], count: Int) {
   if kept != count { panic("{label} kept {kept} of {count} promises") }
 }
 
+fn cost_of(slots: [Slot], goal: Goal) -> Int {
+  match goal {
+    :late_jobs => slots.count(slot => slot.is_late())
+    :worst_lateness => slots.map(slot => slot.lateness).max() else 0
+    :weighted_delay => slots.sum(slot => slot.job.weight * max(slot.lateness, 0))
+  }
+}
+
 // Solves a list with firm jobs, and plans again when half of its jobs are done.
 fn run_day(label: Str, jobs: [Job], goal: Goal, budget: Steps, expected: Method) {
   started = Clock.monotonic()
@@ -88,9 +96,12 @@ fn run_day(label: Str, jobs: [Job], goal: Goal, budget: Steps, expected: Method)
   check_promises(label, plan.slots, promises)
 
   done = copy plan.slots[..jobs.size / 2]
+  rest = copy plan.slots[done.size..]
   plan.replan(plan.slots[done.size].start, done.map(slot => slot.job.name), budget: budget)
   replanned = Clock.monotonic()
   check_promises(label, done + plan.slots, promises)
+  is_kept = plan.order() == rest.map(slot => slot.job.name)
+  if not is_kept and plan.cost >= cost_of(rest, goal) { panic("{label} was reordered for nothing") }
   Console.print(
     "{label}, {goal.name}, budget {budget}: solved in {(solved - started).ms()} ms, planned again in {(replanned - solved).ms()} ms"
   )

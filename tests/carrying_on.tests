@@ -1,6 +1,7 @@
 // Planning again keeps the order, unless there's a reason to change it.
 import deadlines { Goal, Job, Plan, solve }
-import ./model { job }
+import random
+import ./model { cost_as_listed, counted_from, job, random_jobs, unfinished, with_promises }
 
 // Solves a list of just the first job, and then adds the others.
 fn queue_of(jobs: [Job], goal: Goal) -> Plan {
@@ -112,4 +113,70 @@ test "a list that's too large to solve afresh is refused, though carrying on wou
   heavy = job("heavy", 10, 10, Int.max_value())
   var plan = queue_of([heavy, job("cards", 10, 100)], :weighted_delay)
   expect plan.replan(0) fails :too_large
+}
+
+fn jobs_of(plan: Plan) -> List<Job> { plan.slots.map(slot => slot.job) }
+
+fn expect_true_times(plan: Plan, start: Int) {
+  var now = start
+  for slot in plan.slots {
+    expect slot.start == now
+    now += slot.job.duration
+    expect slot.finish == now and slot.lateness == now - slot.job.due
+  }
+
+  expect plan.start == start
+  expect cost_as_listed(counted_from(start, jobs_of(plan)), plan.goal) == plan.cost
+}
+
+test "each plan of a day carries on or is the fresh one, whatever the budget" (
+  seed: Int,
+  goal: Goal,
+) {
+  var rng = random.new(seed)
+  loose = random_jobs(edit rng, rng.between(0, 14), 0.1)
+  var plan = solve(with_promises(edit rng, loose), goal, 5000)
+  for round in 0..10 {
+    now = plan.start + rng.below(8)
+    budget = rng.below(3) * 1000
+    release = rng.sample(plan.order(), min(rng.below(2), plan.slots.size))
+    var done = List<Text>()
+    for j in jobs_of(plan) {
+      if rng.chance(0.15) and j.after.all(name => done.has(name)) { done.push(j.name) }
+    }
+
+    left = unfinished(jobs_of(plan), done, release)
+    fresh = solve(counted_from(now, left), goal, budget) catch :overbooked(_, _) {
+      before = copy plan
+      expect plan.replan(now, done, release, budget) fails :overbooked(_, _)
+      expect plan == before
+      continue
+    }
+
+    plan.replan(now, done, release, budget)
+    expect_true_times(plan, now)
+    expect plan.method == fresh.method
+    if cost_as_listed(counted_from(now, left), goal) is some(cost) and cost <= fresh.cost {
+      expect jobs_of(plan) == left
+    } else {
+      expect counted_from(now, jobs_of(plan)) == jobs_of(fresh)
+    }
+
+    duration = rng.below(8)
+    due = plan.promise(duration) + rng.below(20)
+    plan.add(Job { name: "new {round}", duration, due, firm: rng.chance(0.3) })
+  }
+}
+
+// For worst lateness, the others may have a better order once the worst job is done.
+test "an optimal queue stays as it is while each job finishes as planned" (seed: Int) {
+  var rng = random.new(seed)
+  loose = random_jobs(edit rng, 9, 0.1)
+  var plan = solve(with_promises(edit rng, loose), each(Goal.late_jobs, Goal.weighted_delay))
+  expect plan.is_optimal()
+  planned = copy plan
+  for at, slot in planned.slots {
+    plan.replan(slot.finish, [slot.job.name], budget: rng.below(2) * 5000)
+    expect times(plan) == times(planned)[at + 1..]
+  }
 }

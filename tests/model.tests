@@ -117,6 +117,29 @@ pub fn least_cost(jobs: [Job], goal: Goal) -> Int {
 
 pub fn can_keep_firm(jobs: [Job]) -> Bool { try_every_order(jobs, :late_jobs) is not none }
 
+// The cost of running the jobs as they're listed, or none if that has a firm job late.
+pub fn cost_as_listed(jobs: [Job], goal: Goal) -> Int? {
+  if jobs.is_empty() { return 0 }
+  var cost = if goal is :worst_lateness { Int.min_value() } else { 0 }, now = 0
+  for next in jobs {
+    cost = try cost_with(cost, next, now, goal)
+    now += next.duration
+  }
+
+  cost
+}
+
+// The jobs that aren't done, in their order, with the released ones no longer firm.
+pub fn unfinished(jobs: [Job], done: [Text], release: [Text]) -> List<Job> {
+  var left = jobs.filter(j => not done.has(j.name))
+  for edit j in left {
+    j.after.retain(name => not done.has(name))
+    if release.has(j.name) { j.firm = false }
+  }
+
+  left
+}
+
 // Works from the least cost of doing each set of jobs first.
 fn try_every_order(jobs: [Job], goal: Goal) -> Int? {
   if jobs.is_empty() { return 0 }

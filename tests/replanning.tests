@@ -2,7 +2,8 @@
 import deadlines { Goal, Job, Plan, solve }
 import random
 import ./model {
-  counted_from, job, least_cost, overbooking, print_shop, random_jobs, with_firm, with_promises,
+  counted_from, job, least_cost, overbooking, print_shop, random_jobs, unfinished, with_firm,
+  with_promises,
 }
 
 fn morning() -> Plan {
@@ -102,12 +103,7 @@ test "each plan of a day is the best for what's left, or is refused and changes 
       if rng.chance(0.2) and j.after.all(name => done.has(name)) { done.insert(0, j.name) }
     }
 
-    var left = jobs.filter(j => not done.has(j.name))
-    for edit j in left {
-      j.after.retain(name => not done.has(name))
-      if release.has(j.name) { j.firm = false }
-    }
-
+    left = unfinished(jobs, done, release)
     from_now = counted_from(now, left)
     if overbooking(from_now) is some(expected) {
       before = copy plan
