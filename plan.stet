@@ -1,14 +1,14 @@
 // A finished schedule. The methods only propose an order, and this module works out its times and
 // checks it, so the claims on Plan don't depend on any of them. The order for an added job is
 // proved right, and needs no check.
-part proofs/plan
+part proofs/carrying_on, proofs/plan
 
 import ./budget { Steps, default_budget }
 import ./input { Goal, Job, Refusal }
 import ./method { Method }
 import ./orders
 import ./promising
-import ./replanning { is_carried_over, is_valid_report, jobs_left }
+import ./replanning { carries_on, is_carried_over, is_valid_report, jobs_left }
 import ./safety { can_finish_by, is_valid_job, is_valid_request }
 import ./solving
 
@@ -142,6 +142,18 @@ pub fn Plan.replan(
     }
   }
 
+  // Carrying on is never better, and the order only changes for a lower cost. No Plan has a firm
+  // job late, so this says nothing if carrying on would.
+  claim if succeeds {
+    every other: Plan {
+      if carries_on(old @slots, other.slots, done, release)
+          and other.start == now
+          and other.goal == @goal {
+        @cost < other.cost or (@slots == other.slots and @cost == other.cost)
+      }
+    }
+  }
+
   // What's left is refused or solved as `solve` would, with just the budget that was given.
   claim if now >= old @start and jobs_left(old @slots, done, release) returns left {
     (if input.is_well_formed(left, old @goal, now) {
@@ -151,13 +163,13 @@ pub fn Plan.replan(
     }) and if fails :overbooked(_, _) { not can_be_planned(left, now) }
   }
 
+  // The plan is the fresh one, or carries on at no more cost. Either way it has the fresh method.
   claim if succeeds {
     any solving.solve_from(_, _, _, given) returned made {
       given == budget
         and @method == made.method
         and @cost <= made.cost
-        and (identical(made, self)
-          or @order() == (old self).order().filter(name => not done.has(name)))
+        and (identical(made, self) or carries_on(old @slots, @slots, done, release))
     }
   }
 
@@ -171,9 +183,23 @@ pub fn Plan.replan(
 // more than their fresh plan. Solving has already refused jobs whose times or cost might not fit.
 fn carry_on(jobs: [Job], fresh: Plan) -> Plan? {
   proved require every job in jobs { job.duration >= 0 and job.weight >= 0 }
+  claim if result is some(kept) {
+    runs_as_listed(kept, jobs, fresh) and kept.cost <= fresh.cost and kept.method == fresh.method
+  }
+
+  claim every other: Plan {
+    if runs_as_listed(other, jobs, fresh) {
+      if result is some(kept) {
+        kept.slots == other.slots and kept.cost == other.cost
+      } else {
+        fresh.cost < other.cost
+      }
+    }
+  }
 
   slots = lay_out(jobs, List.filled_by(jobs.size, at => at), fresh.start)
   cost = cost_of(slots, fresh.goal)
+  proof only_layout(slots, cost, jobs, fresh)
   if cost > fresh.cost or has_firm_late(slots) { return none }
   check_precedence(slots)
   Plan { slots, cost, start: fresh.start, goal: fresh.goal, method: fresh.method }
@@ -262,6 +288,15 @@ pub spec fn has_exactly(slots: [Slot], jobs: [Job]) -> Bool {
   slots.size == jobs.size and every job in jobs {
     any slot in slots { slot.job == job }
   }
+}
+
+// Whether a plan has the jobs as they're listed, with the start and the goal of their fresh one.
+spec fn runs_as_listed(other: Plan, jobs: [Job], fresh: Plan) -> Bool {
+  other.start == fresh.start and other.goal == fresh.goal and are_listed(other.slots, jobs)
+}
+
+spec fn are_listed(slots: [Slot], jobs: [Job]) -> Bool {
+  slots.size == jobs.size and every at, slot in slots { slot.job == jobs[at] }
 }
 
 // Whether some order of the jobs keeps their precedence and has the firm ones on time.

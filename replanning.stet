@@ -9,6 +9,7 @@ pub fn jobs_left(slots: [Slot], done: [Text], release: [Text]) -> List<Job> {
   claim succeeds == is_valid_report(slots, done, release)
   claim if fails { fails :unknown_job(_) | :out_of_order(_) }
   claim if succeeds { are_carried_over(slots, result, done, release) }
+  claim if succeeds { are_in_order(unfinished(slots, done), result, done, release) }
 
   positions = positions_by_name(slots)
   check_known(done, positions)
@@ -29,7 +30,7 @@ pub fn jobs_left(slots: [Slot], done: [Text], release: [Text]) -> List<Job> {
   released = Set.of(release)
   var left = List<Job>()
   for at, slot in slots {
-    invariant are_carried_over(slots[..at], left, done, release)
+    invariant are_in_order(unfinished(slots[..at], done), left, done, release)
 
     job = slot.job
     if finished.has(job.name) { continue }
@@ -96,4 +97,18 @@ spec fn are_carried_over(slots: [Slot], left: [Job], done: [Text], release: [Tex
     and every kept in left {
       any slot in slots { is_carried_over(slot.job, kept, done, release) }
     }
+}
+
+// Whether `later` has just the unfinished jobs of `slots`, in the same order.
+pub spec fn carries_on(slots: [Slot], later: [Slot], done: [Text], release: [Text]) -> Bool {
+  are_in_order(unfinished(slots, done), later.map(slot => slot.job), done, release)
+}
+
+spec fn unfinished(slots: [Slot], done: [Text]) -> [Slot] {
+  slots.filter(slot => not done.has(slot.job.name))
+}
+
+spec fn are_in_order(slots: [Slot], left: [Job], done: [Text], release: [Text]) -> Bool {
+  left.size == slots.size
+    and every at, slot in slots { is_carried_over(slot.job, left[at], done, release) }
 }
