@@ -26,6 +26,7 @@ pub fn needed_by(problem: Problem) -> List<Int> {
 
   var deadlines = List.filled(problem.tasks.size, no_deadline)
   for task in reverse 0..problem.tasks.size {
+    // A task that hasn't been reached has no deadline yet, so this holds of it too.
     invariant are_needed(problem, deadlines)
 
     var deadline = if problem.tasks[task].firm { problem.tasks[task].due } else { no_deadline }
