@@ -51,6 +51,7 @@ fn within_deadlines(problem: Problem, dues: [Int], deadlines: [Int]) -> List<Int
 
     // Each task that's left is either needed before this one finishes,
     prove every task in too_late { deadlines[task] < now }
+
     // or due no later.
     prove every entry in on_time.items() { dues[entry.1] <= dues[last] }
     proof sorted_tail_grows(problem, dues, last, placed)

@@ -134,3 +134,12 @@ test "times at both ends of Int" {
   expect solve(jobs, goal).cost == least_cost(jobs, goal)
   expect solve([Job { name: "ancient", duration: 0, due: -most }], :worst_lateness).cost == most
 }
+
+test "carrying on is compared, even if it would cost the largest Int" {
+  var plan = solve([Job { name: "first", duration: 10, due: 100 }], :weighted_delay)
+  plan.add(Job { name: "heavy", duration: 1, due: 11, weight: Int.max_value() })
+  expect plan.order() == ["first", "heavy"]
+  expect plan.replan(2) fails :too_large
+  plan.replan(1)
+  expect plan.order() == ["heavy", "first"] and plan.cost == 0
+}
