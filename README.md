@@ -111,7 +111,7 @@ The budget counts steps and not time, so the same call always gives the same pla
 
 ## What's proved and what's tested
 ### Every plan
-**Proved:** jobs run back to back from the plan's start, each for its whole duration, and never overlap. Each lateness, and the cost, is the true one for that order. `solve` refuses a list with a repeated or unknown name, a negative duration or weight, or a time or cost that wouldn't fit in an Int if each job came last. It refuses no other list, except as a cycle or as overbooked.
+**Proved:** jobs run back to back from the plan's start, each for its whole duration, and never overlap. Each lateness, and the cost, is the true one for that order, also when `replan` keeps it. `solve` refuses a list with a repeated or unknown name, a negative duration or weight, or a time or cost that wouldn't fit in an Int if each job came last. It refuses no other list, except as a cycle or as overbooked.
 
 **Checked on every call of `solve` and `replan`,** by checks that are proved to be enough: the plan has each of your jobs exactly once, none starts before its predecessors finish, and no firm job is late. A bug in a method would panic, and not return a wrong plan.
 
@@ -126,7 +126,8 @@ The budget counts steps and not time, so the same call always gives the same pla
 **Proved,** given the checks above:
 - The new plan has each unfinished job exactly once, and no other. Each is as it was, but for a release and its links to finished jobs.
 - It has the same goal, its start is `now`, and no job starts before that.
-- It's made by the same code as `solve`'s, with the budget that you gave, so what's said below of "optimal" and the budget holds for it too.
+- It either carries on or is the fresh plan, which is made by the same code as `solve`'s, with the budget that you gave. It has the fresh plan's method and costs no more, so what's said below of "optimal" and the budget holds for it too, with the fresh order as the method's answer.
+- If carrying on has the firm jobs on time, you get just that, or else an order that costs strictly less.
 - `replan` refuses a time before the start, a name that isn't in the plan, and a finished job that waits for an unfinished one. Otherwise it refuses the jobs that are left just for the reasons that `solve` has, counted from `now`.
 - A `replan` that's refused changes nothing.
 
