@@ -8,7 +8,7 @@ import ./input { Goal, Job, Refusal }
 import ./method { Method }
 import ./orders
 import ./promising
-import ./replanning { carries_on, is_carried_over, is_valid_report, jobs_left }
+import ./replanning { are_left, carries_on, is_carried_over, is_valid_report, jobs_left }
 import ./safety { can_finish_by, is_valid_job, is_valid_request }
 import ./solving
 
@@ -163,10 +163,14 @@ pub fn Plan.replan(
     }) and if fails :overbooked(_, _) { not can_be_planned(left, now) }
   }
 
-  // The plan is the fresh one, or carries on at no more cost. Either way it has the fresh method.
+  // The plan is the fresh one, or carries on at no more cost. Either way it has the fresh method,
+  // which was found for the same jobs, start and goal.
   claim if succeeds {
-    any solving.solve_from(_, _, _, given) returned made {
-      given == budget
+    any solving.solve_from(start, jobs, goal, given) returned made {
+      are_left(old @slots, jobs, done, release)
+        and start == now
+        and goal == @goal
+        and given == budget
         and @method == made.method
         and @cost <= made.cost
         and (identical(made, self) or carries_on(old @slots, @slots, done, release))

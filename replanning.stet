@@ -9,7 +9,7 @@ pub fn jobs_left(slots: [Slot], done: [Text], release: [Text]) -> List<Job> {
   claim succeeds == is_valid_report(slots, done, release)
   claim if fails { fails :unknown_job(_) | :out_of_order(_) }
   claim if succeeds { are_carried_over(slots, result, done, release) }
-  claim if succeeds { are_in_order(unfinished(slots, done), result, done, release) }
+  claim if succeeds { are_left(slots, result, done, release) }
 
   positions = positions_by_name(slots)
   check_known(done, positions)
@@ -101,7 +101,11 @@ spec fn are_carried_over(slots: [Slot], left: [Job], done: [Text], release: [Tex
 
 // Whether `later` has just the unfinished jobs of `slots`, in the same order.
 pub spec fn carries_on(slots: [Slot], later: [Slot], done: [Text], release: [Text]) -> Bool {
-  are_in_order(unfinished(slots, done), later.map(slot => slot.job), done, release)
+  are_left(slots, later.map(slot => slot.job), done, release)
+}
+
+pub spec fn are_left(slots: [Slot], jobs: [Job], done: [Text], release: [Text]) -> Bool {
+  are_in_order(unfinished(slots, done), jobs, done, release)
 }
 
 spec fn unfinished(slots: [Slot], done: [Text]) -> [Slot] {
