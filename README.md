@@ -126,7 +126,7 @@ The budget counts steps and not time, so the same call always gives the same pla
 **Proved,** given the checks above:
 - The new plan has each unfinished job exactly once, and no other. Each is as it was, but for a release and its links to finished jobs.
 - It has the same goal, its start is `now`, and no job starts before that.
-- It either carries on or is the fresh plan, which is made by the same code as `solve`'s, with the budget that you gave. It has the fresh plan's method and costs no more, so what's said below of "optimal" and the budget holds for it too, with the fresh order as the method's answer.
+- It either carries on or is the fresh plan, which the same code as `solve`'s makes for the unfinished jobs, from `now`, with the plan's goal and the budget that you gave. It has the fresh plan's method and costs no more, so what's said below of "optimal" and the budget holds for it too, with the fresh order as the method's answer.
 - If carrying on has the firm jobs on time, you get just that, or else an order that costs strictly less.
 - `replan` refuses a time before the start, a name that isn't in the plan, and a finished job that waits for an unfinished one. Otherwise it refuses the jobs that are left just for the reasons that `solve` has, counted from `now`.
 - A `replan` that's refused changes nothing.
