@@ -113,9 +113,9 @@ The budget counts steps and not time, so the same call always gives the same pla
 ### Every plan
 **Proved:** jobs run back to back from the plan's start, each for its whole duration, and never overlap. Each lateness, and the cost, is the true one for that order, also when `replan` keeps it. `solve` refuses a list with a repeated or unknown name, a negative duration or weight, or a time or cost that wouldn't fit in an Int if each job came last. It refuses no other list, except as a cycle or as overbooked.
 
-**Checked on every call of `solve` and `replan`,** by checks that are proved to be enough: the plan has each of your jobs exactly once, none starts before its predecessors finish, and no firm job is late. A bug in a method would panic, and not return a wrong plan.
+**Checked on every call of `solve` and `replan`,** by checks that are proved to be enough: the plan has each of your jobs exactly once, none starts before its predecessors finish, and no firm job is late. A bug that broke one of those rules would panic, and not return the plan.
 
-**Only tested:** that a cycle which `solve` reports is a real one, that a refusal names the right fault, and that `solve` and `replan` don't panic or overflow, even near the limits of Int.
+**Only tested:** that a cycle which `solve` or `replan` reports is a real one, that a refusal names the right fault, and that neither call panics or overflows, even near the limits of Int.
 
 ### Firm jobs
 **Proved:** no plan has a firm job late. For `solve` and `replan` that rests on the check above, and `add` needs no check. `solve` and `replan` fail with `:overbooked` only if no order has every firm job on time.
@@ -126,8 +126,9 @@ The budget counts steps and not time, so the same call always gives the same pla
 **Proved,** given the checks above:
 - The new plan has each unfinished job exactly once, and no other. Each is as it was, but for a release and its links to finished jobs.
 - It has the same goal, its start is `now`, and no job starts before that.
-- It either carries on or is the fresh plan, which the same code as `solve`'s makes for the unfinished jobs, from `now`, with the plan's goal and the budget that you gave. It has the fresh plan's method and costs no more, so what's said below of "optimal" and the budget holds for it too, with the fresh order as the method's answer.
-- If carrying on has the firm jobs on time, you get just that, or else an order that costs strictly less.
+- It either carries on or is the fresh plan. That's what solving gives for the unfinished jobs, from `now`, with the plan's goal and the budget that you gave.
+- It has the fresh plan's method and costs no more, so its label "optimal" can be trusted as far as `solve`'s.
+- If carrying on has the firm jobs on time, your order only changes for one that costs less.
 - `replan` refuses a time before the start, a name that isn't in the plan, and a finished job that waits for an unfinished one. Otherwise it refuses the jobs that are left just for the reasons that `solve` has, counted from `now`.
 - A `replan` that's refused changes nothing.
 
@@ -144,21 +145,33 @@ The budget counts steps and not time, so the same call always gives the same pla
 **Only tested:** that they finish, on up to 100,000 jobs, and that `add` leaves the others in their order if the new job fits between them, and puts it in the last such place.
 
 ### The label "optimal"
-**Proved:**
-- For `:worst_lateness`, the plan from `solve` is called optimal, and no plan of the same jobs with the same start costs less, whatever is firm.
-- For the other goals, a plan is called optimal only if an exact method gave an answer and the test for its shape passed, or the exhaustive search came back from every choice that it made, and the budget never cut it short. That may be for the rest of the list, without the jobs that were set aside or fixed. For `:common_due`, the test is weighted delay, no precedence and one due time.
-- The jobs that are found to have to be first or last have those places in every order that keeps the precedence.
+A plan that's called optimal costs no more than any order that has the firm jobs on time. That's proved for worst lateness, and only tested for late jobs and weighted delay. A plan that isn't called optimal may cost much more than the best.
 
-**Only tested:** that such a plan really has the fewest late jobs or the least weighted delay, and that each shape gets its exact method. That includes how `:moore_hodgson`, the assignment and the search work around firm jobs, `:common_due`'s table, setting jobs aside and putting them back, and which choices the search may skip. It also includes that every fixed job is found, that the rest is solved as it would be alone from when the first jobs end, and the single pass that takes out many rounds of last jobs. The costs are compared with:
+**Proved:**
+- For `:worst_lateness`, the plan from `solve` is always called optimal, and it is.
+- For the other goals, a plan is called optimal only if an exact method answered after the test for its shape passed, or the search ended without the budget cutting it short.
+- The jobs that are found to have to be first or last have no other place, among the jobs that weren't set aside.
+
+**Only tested,** for late jobs and weighted delay:
+- The method is given your jobs, with their weights and links, and the plan has the order that it found. That includes taking out the jobs that are set aside or have to be first or last, and putting them back.
+- Each shape is recognized and gets its exact method, and every job that has to be first or last is found.
+- Each exact method finds the least cost, and the search skips no better order, with or without firm jobs.
+
+The tests compare the costs with:
 - exhaustive answers, on up to 9 jobs of any shape, with and without firm ones, 10 with series-parallel precedence, and 13 with jobs that have to be first or last;
 - exact answers on 30 to 100 jobs that form three linked chains, or are copies of four kinds, and on up to 65 in chains with firm ones;
 - each other, for the search, the assignment, the decomposition and `:common_due`, on 30 unlinked jobs of one duration, one weight or one due time.
 
 ### The budget
-**Proved:**
-- `solve` starts with just the budget that you gave. No method makes or copies one, or ends with more steps than it got.
-- A share that's lent can pay for just what was lent, and the lender loses just what was spent. That's for one payment, and a share of a share is only tested.
-- Each budgeted method pays for the main work of its inner loop: the assignment for each price, the decomposition for each comparison of a job with a part's longest, `:common_due` for each cell of its tables, the exhaustive search for each choice and each link that its bound follows, and the local search for each price of a move and each fresh start.
-- `:common_due` spends nothing unless it finds an order, so the search has all the steps that it had, unless that order is turned down. It starts no table whose size, as it reckons it, is over its limit.
+Solving stops soon after your budget is spent. What's proved is the counting of steps, and not the time that they take.
 
-**Only tested:** that the default budget pays for `:common_due` on 100 jobs with durations up to 100, and that the work around those loops stays in proportion, so that `solve` stops soon after the budget is spent. test/scale.stet runs 100,000 jobs, with and without firm ones, and prints the times, but sets no limit on them.
+**Proved:**
+- `solve` starts with just the budget that you gave, and no method can add to it.
+- The search and each budgeted method pay for the main work of their inner loops.
+- `:common_due` spends nothing unless it finds an order. It starts no table that's over 64 MiB by its own estimate.
+
+**Only tested:**
+- The work that isn't counted stays small. test/scale.stet runs 100,000 jobs, with and without firm ones, and prints the times, but sets no limit on them.
+- The default budget pays for `:common_due` on 100 jobs with durations up to 100.
+
+`replan` solves once, and so spends at most one budget, but no claim says so.
