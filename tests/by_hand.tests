@@ -1,6 +1,10 @@
 // A plan for late jobs costs no more than the order by hand, whatever the budget.
 import deadlines { Job, default_budget, solve }
-import ./model { job, with_firm }
+import random
+import ./model {
+  after_setup, before_shipping, cost_as_listed, counted_from, job, random_jobs, with_firm,
+  with_promises,
+}
 
 // There's more work than fits, and at best 3 jobs in 10 are late.
 fn like_pairs(count: Int) -> List<Job> {
@@ -38,4 +42,51 @@ test "a firm job isn't put off, and nor is what it waits for" {
   plan = solve(with_firm(behind_proofs(), ["books"]), :late_jobs, budget)
   expect plan.order()[..2] == ["proofs", "books"]
   expect budget < default_budget or (plan.cost == 3 and plan.is_optimal())
+}
+
+// How many jobs the order by hand has late, or none if one of them is firm.
+fn late_by_hand(jobs: [Job]) -> Int? {
+  var kept = List<Job>(), put_off = List<Job>()
+  for slot in solve(jobs, :worst_lateness).slots {
+    next = slot.job
+    is_late = kept.sum(j => j.duration) + next.duration > next.due
+    if is_late or put_off.any(j => next.after.has(j.name)) {
+      put_off.push(next)
+    } else {
+      kept.push(next)
+    }
+  }
+
+  cost_as_listed(kept + put_off, :late_jobs)
+}
+
+// A job that has to be last changes the order for worst lateness, but is no part of what's
+// searched.
+fn crowded_jobs(edit rng: random.Rng) -> List<Job> {
+  count = rng.between(3, 30)
+  var jobs = random_jobs(edit rng, count, F64(rng.between(1, 3)) / F64(count))
+  if rng.chance(0.3) {
+    jobs = after_setup(job("setup", rng.below(5), rng.below(20)), jobs)
+  }
+
+  if rng.chance(0.5) {
+    jobs = before_shipping(jobs, job("ship", rng.below(5), rng.below(60)))
+  }
+
+  if rng.chance(0.3) { with_promises(edit rng, jobs) } else { jobs }
+}
+
+test "no plan has more jobs late than by hand, whatever the budget" (seed: Int) {
+  var rng = random.new(seed)
+  for _ in 0..20 {
+    jobs = crowded_jobs(edit rng)
+    budget = rng.below(3) * rng.below(2000)
+    var plan = solve(jobs, :late_jobs, budget)
+    if late_by_hand(jobs) is some(late) { expect plan.cost <= late }
+
+    now = rng.below(20)
+    left = counted_from(now, plan.slots.map(slot => slot.job))
+    plan.replan(now, budget: budget) catch :overbooked(_, _) { continue }
+    if late_by_hand(left) is some(late) { expect plan.cost <= late }
+  }
 }
