@@ -28,6 +28,7 @@
 - The weight of a job that can't be late in any order makes no difference, as long as it isn't negative.
 - `promise` and `add` refuse the same durations as `:too_large`. They go by what each late job would cost if it came last, so the new job's weight is never the reason.
 - A negative budget is the caller's mistake, and panics. A budget of 0 still gets every method that isn't budgeted, and otherwise a first guess.
+- The order by hand only replaces an unfinished search's order if it costs less. The method is still `:unfinished_search`, and comparing them takes nothing from the budget.
 - The assignment and the decomposition get half of the budget. If that isn't enough, or the decomposition's order has a firm job late, the search gets the rest.
 - `:common_due` may use the whole budget, and knows its price before it starts. If the budget can't pay, it spends nothing, and the search gets all of it. If its order has a firm job late, what it spent is gone.
 - A list with one duration and one due time that no quick rule fits goes to the assignment, and not to `:common_due`.

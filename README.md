@@ -107,7 +107,9 @@ Worst lateness, `:moore_hodgson` and `:assignment` are exact whatever is firm, a
 
 `:moore_hodgson`, `:smith_ratio` and `:agreeable_order` also apply with precedence, if their order happens to keep it. The methods that aren't budgeted take a few seconds at most for a million jobs, as do `promise` and `add`.
 
-The budget counts steps and not time, so the same call always gives the same plan. The default, 100 million, takes about a second for up to 10,000 jobs, and about ten for a million. On random jobs, that was usually enough for the search to finish 30 jobs, the decomposition 100 and the assignment 300. It's always enough for `:common_due` on 100 jobs with durations up to 100. That method's price is about n² times the work before the due time or after it, whichever is less. If the budget can't pay that, or its table would take over 64 MiB, the list is searched with the whole budget. If the budget runs out, you get the best order found, which isn't called optimal. A larger budget also takes more memory.
+The budget counts steps and not time, so the same call always gives the same plan. The default, 100 million, takes about a second for up to 10,000 jobs, and about ten for a million. On random jobs, that was usually enough for the search to finish 30 jobs, the decomposition 100 and the assignment 300. It's always enough for `:common_due` on 100 jobs with durations up to 100. That method's price is about n² times the work before the due time or after it, whichever is less. If the budget can't pay that, or its table would take over 64 MiB, the list is searched with the whole budget. A larger budget also takes more memory.
+
+If the budget runs out, you get the best order found, which isn't called optimal. **An unfinished search may still be far from the best.** But for `:late_jobs`, with any budget, a plan costs no more than the **order by hand**, if that has the firm jobs on time. That order goes down the one that `:worst_lateness` gives, and puts off each job that would be late if it were done next, or that waits for one that's put off. It does those at the end, in the same order.
 
 ## What's proved and what's tested
 ### Every plan

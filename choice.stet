@@ -3,6 +3,7 @@ import ./budget { Budget }
 import ./method { Method, Solution }
 import ./methods/assignment
 import ./methods/backward
+import ./methods/by_hand
 import ./methods/common_due
 import ./methods/decomposition
 import ./methods/due_order
@@ -27,14 +28,34 @@ pub fn find_order(problem: Problem, edit budget: Budget) -> Solution {
       and due_order.is_by_due_time(problem, result.order)
       and result.order == due_order.keeping_firm(problem)
   } else {
-    any order_list(asked, _, _) returned found { asked == problem and found == result }
+    any order_list(asked, _, _) returned found {
+      asked == problem
+        and found.method == result.method
+        and (found == result or problem.cost(result.order) < problem.cost(found.order))
+        and if found.method.is_optimal { found == result }
+    }
+  }
+
+  claim if problem.goal is :late_jobs and by_hand.putting_off_late(problem) is some(order) {
+    result.method.is_optimal or problem.cost(result.order) <= problem.cost(order)
   }
 
   if problem.goal is :worst_lateness {
     return Solution { order: due_order.keeping_firm(problem), method: :earliest_due_first }
   }
 
-  order_list(problem, 0, edit budget)
+  found = order_list(problem, 0, edit budget)
+
+  // The search doesn't start from this order, since it tends to get stuck there. It may also have
+  // just a part of the list, which would go by hand in another order.
+  if problem.goal is :late_jobs
+      and not found.method.is_optimal
+      and by_hand.putting_off_late(problem) is some(order)
+      and problem.cost(order) < problem.cost(found.order) {
+    return Solution { order, method: found.method }
+  }
+
+  found
 }
 
 // Orders the caller's list, or what's left of one between the tasks that have to be first and last.

@@ -13,9 +13,9 @@ fn paired(i: Int) -> List<Text> {
 fn check_like_pairs() {
   jobs = numbered(20_000, i => Job { name: "job {i}", duration: 10, due: 7 * i, after: paired(i) })
   late = solve(jobs, :late_jobs).cost
-  if late > 6001 { panic("like pairs have {late} jobs late, which is more than by hand") }
+  if late > 6001 {
+    panic("like pairs have {late} jobs late, which is more than by hand")
+  }
 }
 
-fn main() {
-  check_like_pairs()
-}
+fn main() { check_like_pairs() }
