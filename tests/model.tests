@@ -40,6 +40,24 @@ pub fn shaped_jobs(edit rng: random.Rng, count: Int) -> List<Job> {
   })
 }
 
+// Splits the jobs in two, and either leaves the parts side by side or has one wait for the other.
+// It then drops some of the links that follow from others.
+pub fn link_in_series_and_parallel(edit rng: random.Rng, edit jobs: [Job]) {
+  if jobs.size < 2 { return }
+  cut = rng.between(1, jobs.size - 1)
+  link_in_series_and_parallel(edit rng, edit jobs[..cut])
+  link_in_series_and_parallel(edit rng, edit jobs[cut..])
+  if rng.chance(0.5) { return }
+  for later in cut..jobs.size {
+    is_first = jobs[later].after.is_empty()
+    for earlier in 0..cut {
+      name = jobs[earlier].name
+      is_last = not jobs[..cut].any(other => other.after.has(name))
+      if (is_first and is_last) or rng.chance(0.3) { jobs[later].after.push(name) }
+    }
+  }
+}
+
 // The durations are 1 to 100, in a scattered order.
 pub fn hundred_jobs(due: fn(Int) -> Int, weight: fn(Int) -> Int) -> List<Job> {
   List.filled_by(100, at => at + 1).map(i => job("j{i}", 37 * i % 100 + 1, due(i), weight(i)))

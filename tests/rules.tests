@@ -1,7 +1,7 @@
 // Each exact rule is chosen for its shape, and gives the least cost there.
 import deadlines { Goal, Job, Method, solve }
 import random
-import ./model { job, least_cost, random_jobs }
+import ./model { job, least_cost, link_in_series_and_parallel, random_jobs }
 
 const rounds = 20
 
@@ -99,24 +99,6 @@ test "overdue work is still exact if it waits for jobs with no deadline" {
     .flat_map(pair => copy pair[..])
 
   expect solve(jobs, :weighted_delay).method == :series_parallel
-}
-
-// Splits the jobs in two, and either leaves the parts side by side or has one wait for the other.
-// It then drops some of the links that follow from others.
-fn link_in_series_and_parallel(edit rng: random.Rng, edit jobs: [Job]) {
-  if jobs.size < 2 { return }
-  cut = rng.between(1, jobs.size - 1)
-  link_in_series_and_parallel(edit rng, edit jobs[..cut])
-  link_in_series_and_parallel(edit rng, edit jobs[cut..])
-  if rng.chance(0.5) { return }
-  for later in cut..jobs.size {
-    is_first = jobs[later].after.is_empty()
-    for earlier in 0..cut {
-      name = jobs[earlier].name
-      is_last = not jobs[..cut].any(other => other.after.has(name))
-      if (is_first and is_last) or rng.chance(0.3) { jobs[later].after.push(name) }
-    }
-  }
 }
 
 test "overdue work with series-parallel precedence is always exact" (seed: Int) {
