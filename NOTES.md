@@ -25,7 +25,9 @@
 - A due time may be negative, and a duration or a weight may be 0. A plan of no jobs costs 0.
 - Names are compared exactly, and naming a predecessor twice is the same as naming it once.
 - `:too_large` goes by what each job would cost if it came last, so a list can be refused though its best order would fit. That goes for firm jobs too, and for `replan`, which can so refuse a very heavy job that `add` took.
-- The weight of a job that can't be late in any order makes no difference, as long as it isn't negative.
+- The weight of a job that's due no sooner than all the work ends makes no difference, as long as it isn't negative.
+- A job also can't be late if it's due no sooner than the end of the work, less all that waits for it, directly or through others. Firm due times don't count toward that. With series-parallel precedence, such a job's weight never loses the list a method that isn't budgeted: a list that would be searched is first tried with those jobs weighing 0.
+- That's as far as it goes. Such a weight still counts toward `:too_large`, and can change which exact method is named, which of the best orders you get, and what a search finds within its budget. With other precedence, it can also decide whether an exact method fits.
 - `promise` and `add` refuse the same durations as `:too_large`. They go by what each late job would cost if it came last, so the new job's weight is never the reason.
 - A negative budget is the caller's mistake, and panics. A budget of 0 still gets every method that isn't budgeted, and otherwise a first guess.
 - The order by hand only replaces an unfinished search's order if it costs less. The method is still `:unfinished_search`, and comparing them takes nothing from the budget.

@@ -105,6 +105,8 @@ For the last two goals, a job that every other waits for, or that waits for all 
 
 Worst lateness, `:moore_hodgson` and `:assignment` are exact whatever is firm, also between jobs that have to be first or last. Any other method counts if its order happens to have the firm jobs on time, and otherwise the list is searched.
 
+For `:series_parallel`, a job can't be late if it's on time even when only the jobs that wait for it come after it, directly or through others. Such a job may weigh anything.
+
 `:moore_hodgson`, `:smith_ratio` and `:agreeable_order` also apply with precedence, if their order happens to keep it. The methods that aren't budgeted take a few seconds at most for a million jobs, as do `promise` and `add`.
 
 The budget counts steps and not time, so the same call always gives the same plan. The default, 100 million, takes about a second for up to 10,000 jobs, and about ten for a million. On random jobs, that was usually enough for the search to finish 30 jobs, the decomposition 100 and the assignment 300. It's always enough for `:common_due` on 100 jobs with durations up to 100. That method's price is about n² times the work before the due time or after it, whichever is less. If the budget can't pay that, or its table would take over 64 MiB, the list is searched with the whole budget. A larger budget also takes more memory.
@@ -155,7 +157,7 @@ A plan that's called optimal costs no more than any order that has the firm jobs
 - The jobs that are found to have to be first or last have no other place, among the jobs that weren't set aside.
 
 **Only tested,** for late jobs and weighted delay:
-- The method is given your jobs, with their weights and links, and the plan has the order that it found. That includes taking out the jobs that are set aside or have to be first or last, and putting them back.
+- The method is given your jobs, with their weights and links, and the plan has the order that it found. That includes taking out the jobs that are set aside or have to be first or last, and putting them back, and dropping the weights of just the jobs that can't be late.
 - Each shape is recognized and gets its exact method, and every job that has to be first or last is found.
 - Each exact method finds the least cost, and the search skips no better order, with or without firm jobs.
 

@@ -104,7 +104,7 @@ fn order_list(problem: Problem, round: Int, edit budget: Budget) -> Solution {
     found = order_between_ends(core, round, edit budget)
   }
 
-  solution = found else budgeted_order(core, edit budget)
+  solution = found else rule_without_idle_weights(core) else budgeted_order(core, edit budget)
   Solution { order: solution.order.map(task => head[task]) + tail, method: solution.method }
 }
 
@@ -161,6 +161,21 @@ fn quick_rule(problem: Problem) -> Solution? {
 
   exact = if problem.goal is :late_jobs { late_jobs_rule(problem) } else { delay_rule(problem) }
   exact else only_order(problem)
+}
+
+// A task that others wait for may be on time in every order, and then its weight only hides the
+// shape. This comes after the other rules, since a weight can also be what makes one fit.
+fn rule_without_idle_weights(problem: Problem) -> Solution? {
+  proved require problem.goal is not :worst_lateness
+  claim if result is some(solution) {
+    any quick_rule(lighter) returned some(found) {
+      found == solution and lighter.goal == problem.goal
+    }
+  }
+
+  if problem.goal is not :weighted_delay or not problem.has_precedence() { return none }
+  lighter = problem.finishing_by(try series_parallel.latest_finishes(problem))
+  if lighter.tasks == problem.tasks { none } else { quick_rule(lighter) }
 }
 
 fn budgeted_order(problem: Problem, edit budget: Budget) -> Solution {

@@ -8,7 +8,7 @@ pub data Task { job: Int, duration: Int, due: Int, weight: Int, firm: Bool }
 
 pub fn Task.may_finish_at(self, time: Int) -> Bool { not @firm or time <= @due }
 
-// The task as part of work that's all done by `end`. If it's due no sooner, it can't be late.
+// The task, given that it's done by `end` in every order. If it's due no sooner, it can't be late.
 fn Task.ending_by(self, end: Int) -> Task {
   Task { ..self, weight: if @due < end { @weight } else { 0 } }
 }
@@ -237,6 +237,14 @@ pub fn Problem.part(self, members: [Int], start: Int) -> Problem {
   })
 
   renumbered(@goal, tasks, predecessors, order.map(at => Int(at)))
+}
+
+// Returns the same problem, but with no weight on a task that isn't late at its latest finish.
+pub fn Problem.finishing_by(self, latest: [Int]) -> Problem {
+  claim result.goal == @goal
+
+  tasks = List.filled_by(@tasks.size, task => @tasks[task].ending_by(latest[task]))
+  Problem.of_tasks(@goal, tasks, @predecessors)
 }
 
 pub fn Problem.has_precedence(self) -> Bool { @predecessors.any(earlier => not earlier.is_empty()) }

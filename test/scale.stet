@@ -157,6 +157,16 @@ fn main() {
     run("overdue {links.name}", overdue, :weighted_delay, :series_parallel)
   }
 
+  // Each odd job is due just before the work ends, and can't be late, since another waits for it.
+  loose_pairs = promised_pairs(count).map(job => Job { ..job, firm: false })
+  almost_end = loose_pairs.sum(job => job.duration) - 1
+  run(
+    "pairs with one overdue",
+    loose_pairs.map(job => Job { ..job, due: if job.after.is_empty() { almost_end } else { 0 } }),
+    :weighted_delay,
+    :series_parallel,
+  )
+
   tangle = make_jobs(count, :tangle)
   run("tangle", tangle, :worst_lateness, :earliest_due_first)
   run("tangle", tangle, :late_jobs, :unfinished_search)
