@@ -1,5 +1,5 @@
 // Chooses a method by the problem's shape.
-import ./budget { Budget }
+import ./budget { Budget, default_budget }
 import ./method { Method, Solution }
 import ./methods/assignment
 import ./methods/backward
@@ -180,6 +180,10 @@ fn rule_without_idle_weights(problem: Problem) -> Solution? {
 
 fn budgeted_order(problem: Problem, edit budget: Budget) -> Solution {
   claim budget.left <= old budget.left
+
+  // More than the default budget only goes on a list that a search has failed to finish.
+  claim old budget.left - budget.left <= default_budget
+    or any search.find_order(_, _) returned found { not found.method.is_optimal }
 
   // The same goes for these methods.
   claim match result.method {
