@@ -10,7 +10,7 @@
 4. If my order is called optimal, no other order that keeps the firm jobs on time does better.
 5. Adding a job at its promised time gets it done by then, and never makes an on-time job late.
 6. No earlier time could have been promised safely.
-7. However hard my problem is, and however large my times are, solving stops at my budget, and I still get a usable order.
+7. However hard my problem is, and however large my times are, solving stops at my budget, and I still get a usable order. More than the default never gets me a costlier plan.
 8. A firm job is never late in any plan that I'm given, and I'm told that I'm overbooked only if no order could keep them all.
 9. Planning again keeps every unfinished job exactly once, and starts nothing before now. If it's refused, my plan is unchanged.
 10. Planning again never changes my order for nothing: only for a lower cost, or to keep a firm job on time.
@@ -31,6 +31,8 @@
 - `promise` and `add` refuse the same durations as `:too_large`. They go by what each late job would cost if it came last, so the new job's weight is never the reason.
 - A negative budget is the caller's mistake, and panics. A budget of 0 still gets every method that isn't budgeted, and otherwise a first guess.
 - The order by hand only replaces an unfinished search's order if it costs less. The method is still `:unfinished_search`, and comparing them takes nothing from the budget.
+- A budget above the default is spent in two rounds, and the next two rules are about each round's share. The first has just the default. If that isn't optimal, the second has all that's left: an exact method starts again, and the search goes on from the first round's order.
+- Budgets are only compared with the default. Of two that are both above it, or both below it, the larger can be slower or give a costlier plan.
 - The assignment and the decomposition get half of the budget. If that isn't enough, or the decomposition's order has a firm job late, the search gets the rest.
 - `:common_due` may use the whole budget, and knows its price before it starts. If the budget can't pay, it spends nothing, and the search gets all of it. If its order has a firm job late, what it spent is gone.
 - A list with one duration and one due time that no quick rule fits goes to the assignment, and not to `:common_due`.

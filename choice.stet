@@ -178,14 +178,43 @@ fn rule_without_idle_weights(problem: Problem) -> Solution? {
   if lighter.tasks == problem.tasks { none } else { quick_rule(lighter) }
 }
 
+// The methods size their work by their budget, so a larger one can be slower or unluckier. That's
+// why a list is first tried with just the default.
 fn budgeted_order(problem: Problem, edit budget: Budget) -> Solution {
   claim budget.left <= old budget.left
 
   // More than the default budget only goes on a list that a search has failed to finish.
   claim old budget.left - budget.left <= default_budget
-    or any search.find_order(_, _) returned found { not found.method.is_optimal }
+    or any search.find_order(_, _, _) returned found { not found.method.is_optimal }
 
-  // The same goes for these methods.
+  claim any attempt(asked, _, _) returned found { asked == problem and found == result }
+
+  // A larger budget first does just what the default does, and stops there if that's optimal.
+  claim before attempt(asked, given, known) {
+    if attempt.calls.size == 0 {
+      asked == problem and known is none and given.left == min(old budget.left, default_budget)
+    } else {
+      every attempt(_, _, _) returned found { not found.method.is_optimal }
+    }
+  }
+
+  // Going on never adds to the cost.
+  claim every attempt(_, _, _) returned found {
+    problem.cost(result.order) <= problem.cost(found.order)
+  }
+
+  is_generous = budget.left > default_budget
+  usual = budget.lend(default_budget, (edit share) => attempt(problem, edit share, none))
+  if usual.method.is_optimal or not is_generous { return usual }
+  further = attempt(problem, edit budget, usual.order)
+  if problem.cost(further.order) <= problem.cost(usual.order) { further } else { usual }
+}
+
+// Tries the exact method for the shape, and then the search, which goes on from any `known` order.
+fn attempt(problem: Problem, edit budget: Budget, known: [Int]?) -> Solution {
+  claim budget.left <= old budget.left
+
+  // As for the quick rules, an order only gets the name of the method that found it, on its shape.
   claim match result.method {
     :assignment => is_unlinked_delay(problem)
       and (every task in problem.tasks { task.duration == problem.tasks[0].duration })
@@ -196,7 +225,7 @@ fn budgeted_order(problem: Problem, edit budget: Budget) -> Solution {
     :common_due => is_unlinked_delay(problem)
       and (every task in problem.tasks { task.due == problem.tasks[0].due })
       and any common_due.cheapest_order(_, _) returned some(order) { order == result.order }
-    :finished_search | :unfinished_search => any search.find_order(_, _) returned found {
+    :finished_search | :unfinished_search => any search.find_order(_, _, _) returned found {
       found == result
     }
     else => false
@@ -204,7 +233,7 @@ fn budgeted_order(problem: Problem, edit budget: Budget) -> Solution {
 
   // Only the assignment, the decomposition and an order that has a firm task late can leave the
   // search less than the whole budget.
-  claim before search.find_order(_, given) {
+  claim before search.find_order(_, given, _) {
     has_slow_method(problem)
       or given.left == old budget.left
       or any common_due.cheapest_order(_, _) returned some(order) { not problem.allows(order) }
@@ -223,7 +252,7 @@ fn budgeted_order(problem: Problem, edit budget: Budget) -> Solution {
 
   // Half is held back, so that a method that can't finish leaves something for the search.
   slow = budget.lend(budget.left / 2, (edit share) => slow_exact_method(problem, edit share))
-  slow else search.find_order(problem, edit budget)
+  slow else search.find_order(problem, edit budget, known)
 }
 
 // Precedence and firm due times only take orders away. So where a rule ignores them, but the rule's

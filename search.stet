@@ -11,7 +11,8 @@ import ./problem { Problem }
 
 const warm_up_passes = 100
 
-pub fn find_order(problem: Problem, edit budget: Budget) -> Solution {
+// It starts from the `known` order, or else from a guess.
+pub fn find_order(problem: Problem, edit budget: Budget, known: [Int]? = none) -> Solution {
   claim budget.left <= old budget.left
   claim result.method is :finished_search | :unfinished_search
   claim if result.method.is_optimal {
@@ -21,7 +22,7 @@ pub fn find_order(problem: Problem, edit budget: Budget) -> Solution {
   // The better the order that the exhaustive search starts from, the more it can skip.
   count = problem.tasks.size
   warm_up = Int(min(i128(count) * count * warm_up_passes, budget.left / 3))
-  guess = first_guess(problem)
+  guess = copy known else first_guess(problem)
   good = budget.lend(warm_up, (edit share) => local_search.improve(problem, guess, edit share))
   found = budget.lend(
     budget.left / 3 * 2,

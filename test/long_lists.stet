@@ -1,5 +1,5 @@
 // Checks the answers for lists that take too long without an optimized build.
-import deadlines { Job, Plan, Refusal, Steps, default_budget, solve }
+import deadlines { Goal, Job, Plan, Refusal, Steps, default_budget, solve }
 
 fn numbered(count: Int, job: fn(Int) -> Job) -> List<Job> {
   List.filled_by(count, at => job(at + 1))
@@ -66,9 +66,13 @@ fn check_easy_common_due() {
 
 fn check_larger_budget_pays(label: Str, jobs: [Job], cost: Int) {
   check_optimal(label, solve(jobs, :weighted_delay, 1_000_000_000), cost)
-  usual = solve(jobs, :weighted_delay).cost
+  check_never_costlier(label, jobs, :weighted_delay)
+}
+
+fn check_never_costlier(label: Str, jobs: [Job], goal: Goal) {
+  usual = solve(jobs, goal).cost
   for more in [1, default_budget / 2] {
-    if solve(jobs, :weighted_delay, default_budget + more).cost > usual {
+    if solve(jobs, goal, default_budget + more).cost > usual {
       panic("{label} cost more with {more} more steps")
     }
   }
@@ -87,9 +91,31 @@ fn check_hard_lists() {
   check_larger_budget_pays("one weight", one_weight, 125_517)
 }
 
+// No budget here finishes these, and the search only gets the jobs after the setup.
+fn check_searched_lists() {
+  setup = Job { name: "setup", duration: 5, due: 0 }
+  jobs = [setup] + numbered(2000, i => Job {
+    name: "job {i}",
+    duration: scattered(i),
+    due: if i % 10 == 0 { 40 * i } else { 413 * i % 70_000 },
+    weight: i % 7 + 1,
+    after: paired(i) + [setup.name],
+    firm: i % 10 == 0,
+  })
+
+  check_never_costlier("late pairs", jobs, :late_jobs)
+  check_never_costlier("delayed pairs", jobs, :weighted_delay)
+
+  usual = solve(jobs, :weighted_delay).cost
+  if solve(jobs, :weighted_delay, default_budget / 2 * 3).cost == usual {
+    panic("the search didn't go on from where the default left it")
+  }
+}
+
 fn main() {
   check_like_pairs()
   check_hard_lists()
+  check_searched_lists()
   check_easy_late_jobs()
   check_easy_common_due()
 }
