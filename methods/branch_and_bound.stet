@@ -1,7 +1,7 @@
 // The exhaustive search. It chooses the last task, then the one before it, and so on, and skips
 // only choices that are shown to be no better than one that it does try.
 import bitset { BitSet }
-import ../budget { Budget }
+import ../budget { Budget, most_table_bytes }
 import ../method { Solution }
 import ../problem { Problem }
 import ./bounds { Bounds }
@@ -18,7 +18,7 @@ pub fn find_order(
   problem: Problem,
   known: [Int],
   edit budget: Budget,
-  most_remembered: Int = default_memory,
+  most_remembered: Size = default_memory,
 ) -> Solution {
   claim budget.left <= old budget.left
   claim result.method is :finished_search | :unfinished_search
@@ -26,6 +26,11 @@ pub fn find_order(
   // The order is called optimal just when the budget never cut the search short.
   claim result.method.is_optimal == (Budget.spend never returned false)
   claim if result.method.is_optimal { Search.run returned true }
+
+  // However long the list is, the sets that it may remember fit in memory.
+  claim before Search.run(started, _, _) {
+    started.most_remembered * bytes_per_set(known.size) <= most_table_bytes
+  }
 
   limits = bounds.prepare(problem, edit budget)
     else return Solution { order: known, method: :unfinished_search }
@@ -48,6 +53,9 @@ pub fn find_order(
   }
 }
 
+// What it takes to remember a set: a bit for each task, its cost and its place in the table.
+fn bytes_per_set(task_count: Size) -> Int { task_count / 8 + 64 }
+
 type Search {
   limits: Bounds,
   // Every task, in the order to try them.
@@ -64,8 +72,9 @@ type Search {
   now: Int,
   // The cheapest tail that has been tried after each set of unplaced tasks.
   cheapest_tails: Map<List<u64>, Int> = Map(),
-  most_remembered: Int,
+  most_remembered: Size,
 }
+  claim @cheapest_tails.size <= @most_remembered
 
 // The candidates that are still to be tried for one position, as a range of their list.
 data Choices { next: Int, end: Int, is_forced: Bool }

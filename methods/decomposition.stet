@@ -1,11 +1,14 @@
 // The exact method for tasks of one weight, without precedence (Lawler 1977). Some best order has
 // the longest task right after all the others that are due by some time, and before all the rest.
 // That splits the problem into two of the same kind, and their answers are worth remembering.
-import ../budget { Budget }
+import ../budget { Budget, most_table_bytes }
 import ../problem { Problem }
 
 // What a visit to a part costs besides its looks at each task, mostly to look parts up.
 const steps_per_visit = 60
+
+// What it takes to hold a part, with its answer and its place in the table's index.
+const bytes_per_part = 144
 
 pub fn applies(problem: Problem) -> Bool {
   problem.tasks.all(task => task.weight == problem.tasks[0].weight)
@@ -42,6 +45,8 @@ fn part_of(problem: Problem, members: [Int], start: Int) -> Part? {
 fn solve_parts(problem: Problem, whole: Part, edit budget: Budget) -> Map<Part, Answer>? {
   var answers = Map<Part, Answer>(), stack: List<Part> = [whole]
   while stack.pop() is some(part) {
+    invariant (answers.size + stack.size) * bytes_per_part <= most_table_bytes
+
     if answers.has(part) { continue }
     splits = try splits_of(problem, part, edit budget)
     unsolved = splits.flat_map(split => sides(split)).filter(side => not answers.has(side))
