@@ -14,6 +14,7 @@
 8. A firm job is never late in any plan that I'm given, and I'm told that I'm overbooked only if no order could keep them all.
 9. Planning again keeps every unfinished job exactly once, and starts nothing before now. If it's refused, my plan is unchanged.
 10. Planning again never changes my order for nothing: only for a lower cost, or to keep a firm job on time.
+11. No budget takes over 500 MB more memory than a budget of 0 does.
 
 ## Other rules
 - Weighted delay is weight times lateness, over the late jobs. Finishing early earns nothing.
@@ -37,6 +38,7 @@
 - `:common_due` may use the whole budget, and knows its price before it starts. If the budget can't pay, it spends nothing, and the search gets all of it. If its order has a firm job late, what it spent is gone.
 - A list with one duration and one due time that no quick rule fits goes to the assignment, and not to `:common_due`.
 - Huge times never take huge memory: a list whose table for `:common_due` would take over 64 MiB is searched, whatever the budget.
+- The decomposition gives up at about 4.7 million parts, which the default budget can't reach, and the search gets the steps that are left. A search whose memory is full goes on without remembering more, and can still finish.
 - Jobs that have to be first or last are only taken out if no exact method fits with them in. The rest is then solved as a list of its own, which starts when the first jobs end, and `plan.method` is that list's.
 - A job also counts as having to be first or last if it does once the jobs that cost nothing at the end are set aside.
 - Taking out a last job can let others be set aside, and so leave a new last job. After three such rounds, all that remain are done at once, and `plan.method` is for what's left at the end.

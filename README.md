@@ -111,7 +111,9 @@ For `:series_parallel`, a job can't be late if it's on time even when only the j
 
 The budget counts steps and not time, so the same call always gives the same plan. The default, 100 million, takes about a second for up to 10,000 jobs, and about ten for a million. On random jobs, that was usually enough for the search to finish 30 jobs, the decomposition 100 and the assignment 300. It's always enough for `:common_due` on 100 jobs with durations up to 100. That method's price is about n² times the work before the due time or after it, whichever is less. If the budget can't pay that, or its table would take over 64 MiB, the list is searched with the whole budget.
 
-A larger budget first does just what the default does. If that gives an optimal plan, you get it in the same time, so `Int.max_value()` costs nothing on an easy list. Otherwise it goes on with the steps that are left, and never gives a costlier plan than the default. On a hard list, it may use them all. A larger budget also takes more memory.
+A larger budget first does just what the default does. If that gives an optimal plan, you get it in the same time, so `Int.max_value()` costs nothing on an easy list. Otherwise it goes on with the steps that are left, and never gives a costlier plan than the default. On a hard list, it may use them all.
+
+**No budget takes over 500 MB more memory than a budget of 0 does.** Where an exact method would need more, the list is searched.
 
 If the budget runs out, you get the best order found, which isn't called optimal. **An unfinished search may still be far from the best.** But for `:late_jobs`, with any budget, a plan costs no more than the **order by hand**, if that has the firm jobs on time. That order goes down the one that `:worst_lateness` gives, and puts off each job that would be late if it were done next, or that waits for one that's put off. It does those at the end, in the same order.
 
@@ -181,10 +183,12 @@ Solving stops soon after your budget is spent. What's proved is the counting of 
 - The search and each budgeted method pay for the main work of their inner loops.
 - With a budget above the default, the jobs that need a budgeted method are first tried with just the default. They're only tried again if that isn't optimal, and you get the cheaper of the two orders.
 - `:common_due` spends nothing unless it finds an order. It starts no table that's over 64 MiB by its own estimate.
+- The parts that the decomposition holds, and the sets that the search remembers, never take over 300 MB by their own estimates.
 
 **Only tested:**
 - The work that isn't counted stays small. test/scale.stet runs 100,000 jobs, with and without firm ones, and prints the times, but sets no limit on them.
 - The whole plan, with the jobs that were taken out put back, then costs no more than the default's, and an easy list takes about as long. test/long_lists.stet checks both.
+- Those estimates are close enough, and nothing else grows with the budget, so the limit of 500 MB holds. slow/memory.stet measures that on two lists. It takes about ten minutes, so `stet test` doesn't run it.
 - The default budget pays for `:common_due` on 100 jobs with durations up to 100.
 
 `replan` solves once, and so spends at most one budget, but no claim says so.

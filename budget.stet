@@ -7,9 +7,8 @@ pub type Steps = Int where it >= 0
 pub const default_budget = 100_000_000
 
 // The most that a method may keep in a table, by its own estimate, whatever the budget. Only one
-// method runs at a time, but a table can take twice this as it grows, and 500 MB is what's
-// promised.
-pub const most_table_bytes = 200_000_000
+// runs at a time. Callers are promised 500 MB, which leaves room for a table's spare capacity.
+pub const most_table_bytes = 300_000_000
 
 // It can't be copied, so no step can be spent twice.
 pub unique type Budget { pub readonly left: Steps }

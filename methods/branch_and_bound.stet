@@ -7,7 +7,7 @@ import ../problem { Problem }
 import ./bounds { Bounds }
 import ./ratio
 
-// The most sets to remember. Past this the search is only slower, and its memory stops growing.
+// The most sets to remember, if they fit. Past that the search is only slower.
 const default_memory = 1 << 20
 
 // What a choice costs besides its looks at each task, mostly to look its set up.
@@ -43,7 +43,7 @@ pub fn find_order(
     unplaced: BitSet.new().complement(known.size),
     waited_for_by: problem.successors.map(later => later.size),
     now: problem.end,
-    most_remembered,
+    most_remembered: min(most_remembered, most_table_bytes / bytes_per_set(known.size)),
   }
 
   is_finished = search.run(problem, edit budget)
