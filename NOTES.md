@@ -1,7 +1,7 @@
 # Notes
 
 ## Open questions about the spec
-- Should `replan` carry on if that costs no more, but makes a firm job late? The ticket on keeping the order compares the goal alone, and doesn't mention firm jobs. Rule 8 outranks it, so the plan then takes the fresh order, even at a higher cost. Releasing the job lets it carry on.
+None.
 
 ## Rules that must always hold
 1. Each of my jobs is in the plan exactly once, and no two overlap.
@@ -46,5 +46,5 @@
 - If a new job fits between the others as they are, `add` puts it in the last such place. It only reorders them where there's none.
 - `:overbooked` names every firm job that's due by that time, ties included, and none that's only waited for. The names are sorted by their bytes.
 - `replan` lists the unfinished jobs in the plan's order, which settles ties within a method, and solves them afresh. Its refusals all come from before it looks at carrying on.
-- Carrying on is the unfinished jobs in the plan's order, back to back from `now`. `replan` does that if it has the firm jobs on time and costs no more than the fresh order, by the goal alone. Comparing them takes nothing from the budget.
+- Carrying on is the unfinished jobs in the plan's order, back to back from `now`. `replan` does that if it has the firm jobs on time and costs no more than the fresh order, by the goal alone. A firm job outranks carrying on, even if the fresh order costs more. Comparing them takes nothing from the budget.
 - After `replan`, `plan.method` is that of solving afresh, even if the order is kept. So a small budget can leave an optimal order as it was, but no longer called optimal.

@@ -111,7 +111,7 @@ For `:series_parallel`, a job can't be late if it's on time even when only the j
 
 The budget counts steps and not time, so the same call always gives the same plan. The default, 100 million, takes about a second for up to 10,000 jobs, and about ten for a million. On random jobs, that was usually enough for the search to finish 30 jobs, the decomposition 100 and the assignment 300. It's always enough for `:common_due` on 100 jobs with durations up to 100. That method's price is about n² times the work before the due time or after it, whichever is less. If the budget can't pay that, or its table would take over 64 MiB, the list is searched with the whole budget.
 
-A larger budget first does just what the default does. If that gives an optimal plan, you get it in the same time, so `Int.max_value()` costs nothing on an easy list. Otherwise it goes on with the steps that are left, and never gives a costlier plan than the default. On a hard list, it may use them all.
+A larger budget first does just what the default does. If that gives an optimal plan, you get it in the same time, even with `Int.max_value()`. Otherwise it goes on with the steps that are left, and never gives a costlier plan than the default. An exact method has to be paid for from those steps, and a hard list may use them all.
 
 **No budget takes over 500 MB more memory than a budget of 0 does.** Where an exact method would need more, the list is searched.
 

@@ -24,6 +24,7 @@ pub const default_budget = budget.default_budget
 // Returns the best order that it finds for the goal, of those that have every firm job on time, and
 // the plan says whether it's optimal. The budget limits the steps of work, where a step is about
 // one look at one job. Rules that take about as long as a sort don't count against it.
+// Steps beyond the default are only spent if it gives no optimal plan, and never add to the cost.
 pub fn solve(jobs: [Job], goal: Goal, budget: Steps = default_budget) -> Plan fails Refusal {
   // A list is only refused for a fault in it. Finding a cycle is left to the graph library.
   claim if input.is_well_formed(jobs, goal, 0) {
