@@ -56,6 +56,7 @@ fn solve_parts(
 
   var answers = Map<Part, Answer>(), stack: List<Part> = [whole]
   while stack.pop() is some(part) {
+    // This is the limit on memory, which holds whatever the budget.
     invariant answers.size + stack.size <= most_parts
 
     if answers.has(part) { continue }
