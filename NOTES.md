@@ -31,7 +31,7 @@ None.
 - That's as far as it goes. Such a weight still counts toward `:too_large`, and can change which exact method is named, which of the best orders you get, and what a search finds within its budget. With other precedence, it can also decide whether an exact method fits.
 - `promise` and `add` refuse the same durations as `:too_large`. They go by what each late job would cost if it came last, so the new job's weight is never the reason.
 - A negative budget is the caller's mistake, and panics. A budget of 0 still gets every method that isn't budgeted, and otherwise a first guess.
-- The order by hand only replaces an unfinished search's order if it costs less. The method is still `:unfinished_search`, and comparing them takes nothing from the budget.
+- The order by hand only replaces an unfinished search's order if it costs less. That's tried for the rest between any jobs that have to be first or last, and then for the whole list. The method is still `:unfinished_search`, and comparing them takes nothing from the budget.
 - A budget above the default is spent in two rounds, and the next two rules are about each round's share. The first has just the default. If that isn't optimal, the second has all that's left: an exact method starts again, and the search goes on from the first round's order.
 - Budgets are only compared with the default. Of two that are both above it, or both below it, the larger can be slower or give a costlier plan.
 - The assignment and the decomposition get half of the budget. If that isn't enough, or the decomposition's order has a firm job late, the search gets the rest.

@@ -28,34 +28,14 @@ pub fn find_order(problem: Problem, edit budget: Budget) -> Solution {
       and due_order.is_by_due_time(problem, result.order)
       and result.order == due_order.keeping_firm(problem)
   } else {
-    any order_list(asked, _, _) returned found {
-      asked == problem
-        and found.method == result.method
-        and (found == result or problem.cost(result.order) < problem.cost(found.order))
-        and if found.method.is_optimal { found == result }
-    }
-  }
-
-  claim if problem.goal is :late_jobs and by_hand.putting_off_late(problem) is some(order) {
-    result.method.is_optimal or problem.cost(result.order) <= problem.cost(order)
+    any order_list(asked, _, _) returned found { asked == problem and found == result }
   }
 
   if problem.goal is :worst_lateness {
     return Solution { order: due_order.keeping_firm(problem), method: :earliest_due_first }
   }
 
-  found = order_list(problem, 0, edit budget)
-
-  // The search doesn't start from this order, since it tends to get stuck there. It may also have
-  // just a part of the list, which would go by hand in another order.
-  if problem.goal is :late_jobs
-      and not found.method.is_optimal
-      and by_hand.putting_off_late(problem) is some(order)
-      and problem.cost(order) < problem.cost(found.order) {
-    return Solution { order, method: found.method }
-  }
-
-  found
+  order_list(problem, 0, edit budget)
 }
 
 // Orders the caller's list, or what's left of one between the tasks that have to be first and last.
@@ -80,6 +60,10 @@ fn order_list(problem: Problem, round: Int, edit budget: Budget) -> Solution {
       }
   }
 
+  claim if problem.goal is :late_jobs and by_hand.putting_off_late(problem) is some(order) {
+    result.method.is_optimal or problem.cost(result.order) <= problem.cost(order)
+  }
+
   // A firm task that weighs nothing can be late at no cost.
   by_due = due_order.earliest_due_first(problem)
   if problem.cost(by_due) == 0 and problem.allows(by_due) {
@@ -100,12 +84,33 @@ fn order_list(problem: Problem, round: Int, edit budget: Budget) -> Solution {
 
   // The whole list's ends go before the core's, since a rule may fit the rest with those still in.
   if found is none and not has_slow_method(core) {
-    if order_between_ends(problem, round, edit budget) is some(whole) { return whole }
+    if order_between_ends(problem, round, edit budget) is some(whole) {
+      return or_by_hand(problem, whole)
+    }
+
     found = order_between_ends(core, round, edit budget)
   }
 
   solution = found else rule_without_idle_weights(core) else budgeted_order(core, edit budget)
-  Solution { order: solution.order.map(task => head[task]) + tail, method: solution.method }
+  order = solution.order.map(task => head[task]) + tail
+  or_by_hand(problem, Solution { order, method: solution.method })
+}
+
+// The search doesn't start from the order by hand, since it tends to get stuck there. Both a list
+// and its rest are compared, since the fixed tasks change what's put off.
+fn or_by_hand(problem: Problem, take found: Solution) -> Solution {
+  claim result.method == (old found).method
+  claim result == old found
+    or (not result.method.is_optimal
+      and problem.cost(result.order) < problem.cost((old found).order))
+
+  if found.method.is_optimal or problem.goal is not :late_jobs { return found }
+  order = by_hand.putting_off_late(problem) else return found
+  if problem.cost(order) < problem.cost(found.order) {
+    Solution { order, method: found.method }
+  } else {
+    found
+  }
 }
 
 // The fixed tasks cost the same in every order, so the best order of the rest is the best of all.

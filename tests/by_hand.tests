@@ -28,6 +28,11 @@ test "most of a list of like pairs is on time, with no budget" {
   expect solve(like_pairs(100), :late_jobs, budget: 0).cost <= 31
 }
 
+test "an overdue job that has to be first doesn't put all the others off" {
+  jobs = after_setup(job("setup", 5, 0), counted_from(-5, like_pairs(100)))
+  expect solve(jobs, :late_jobs, budget: 0).cost <= 1 + 31
+}
+
 test "the search still finds a better order than by hand" {
   plan = solve(like_pairs(20), :late_jobs)
   expect plan.cost == 6 and plan.is_optimal()
