@@ -188,7 +188,7 @@ Solving stops soon after your budget is spent. What's proved is the counting of 
 **Only tested:**
 - The work that isn't counted stays small. test/scale.stet runs 100,000 jobs, with and without firm ones, and prints the times, but sets no limit on them.
 - The whole plan, with the jobs that were taken out put back, then costs no more than the default's, and an easy list takes about as long. test/long_lists.stet checks both.
-- Those estimates are close enough, and nothing else grows with the budget, so the limit of 500 MB holds. slow/memory.stet measures that on two lists. It takes about ten minutes, so `stet test` doesn't run it.
+- Those estimates are close enough, and nothing else grows with the budget, so the limit of 500 MB holds. slow/memory.stet measures that on two lists. It takes about 15 minutes, so `stet test` doesn't run it.
 - The default budget pays for `:common_due` on 100 jobs with durations up to 100.
 
 `replan` solves once, and so spends at most one budget, but no claim says so.

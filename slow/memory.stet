@@ -1,4 +1,4 @@
-// Checks that a generous budget takes at most 500 MB more than a budget of 0. It takes about ten
+// Checks that a generous budget takes at most 500 MB more than a budget of 0. It takes about 15
 // minutes, and asks Linux for the process's peak.
 import deadlines { Goal, Job, Steps, solve }
 import io
