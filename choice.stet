@@ -1,6 +1,6 @@
 // Chooses a method by the problem's shape.
 import ./budget { Budget, default_budget }
-import ./method { Method, Solution }
+import ./method { Solution, if_allowed }
 import ./methods/assignment
 import ./methods/backward
 import ./methods/by_hand
@@ -8,10 +8,8 @@ import ./methods/common_due
 import ./methods/decomposition
 import ./methods/due_order
 import ./methods/fixed_ends
-import ./methods/moore_hodgson
-import ./methods/ratio
-import ./methods/series_parallel
 import ./problem { Problem }
+import ./quick_rules
 import ./search
 
 // Taking out a last task can let others be set aside, which can leave a new last task, and so on.
@@ -49,7 +47,7 @@ fn order_list(problem: Problem, round: Int, edit budget: Budget) -> Solution {
       and problem.allows(due_order.earliest_due_first(problem)) {
     result.method is :earliest_due_first and result.order == due_order.earliest_due_first(problem)
   } else {
-    (any quick_rule(core) returned some(found) {
+    (any quick_rules.find_order(core) returned some(found) {
       found.method == result.method and core.goal == problem.goal
     })
       or (any budgeted_order(core, _) returned found {
@@ -80,7 +78,7 @@ fn order_list(problem: Problem, round: Int, edit budget: Budget) -> Solution {
 
   head = problem.all_except(tail)
   core = problem.only(head)
-  var found = quick_rule(core)
+  var found = quick_rules.find_order(core)
 
   // The whole list's ends go before the core's, since a rule may fit the rest with those still in.
   if found is none and not has_slow_method(core) {
@@ -91,7 +89,8 @@ fn order_list(problem: Problem, round: Int, edit budget: Budget) -> Solution {
     found = order_between_ends(core, round, edit budget)
   }
 
-  solution = found else rule_without_idle_weights(core) else budgeted_order(core, edit budget)
+  solution =
+    found else quick_rules.without_idle_weights(core) else budgeted_order(core, edit budget)
   order = solution.order.map(task => head[task]) + tail
   or_by_hand(problem, Solution { order, method: solution.method })
 }
@@ -136,51 +135,6 @@ fn order_between_ends(problem: Problem, round: Int, edit budget: Budget) -> Solu
   found = order_list(rest, round + 1, edit budget)
   middle = found.order.map(task => listed[rest.tasks[task].job])
   Solution { order: ends.first + middle + ends.last, method: found.method }
-}
-
-fn quick_rule(problem: Problem) -> Solution? {
-  proved require problem.goal is not :worst_lateness
-
-  // An order only gets a method's name if it's that method's answer, on a shape where it's exact.
-  claim if result is some(Solution { order, method }) {
-    match method {
-      :only_order => order == range_list(0, problem.tasks.size)
-        and every task in 1..problem.tasks.size { problem.is_linked(task - 1, task) }
-      :moore_hodgson => problem.goal is :late_jobs
-        and order == moore_hodgson.fewest_late(problem)
-        and problem.allows(order)
-      :smith_ratio => problem.goal is :weighted_delay
-        and order == ratio.densest_first(problem)
-        and ratio.is_never_early(problem, order)
-        and problem.allows(order)
-      :agreeable_order => problem.goal is :weighted_delay
-        and ratio.agreeable_order(problem) == order
-        and problem.allows(order)
-      :series_parallel => problem.goal is :weighted_delay
-        and series_parallel.least_weighted_finish(problem) == order
-        and ratio.is_never_early(problem, order)
-        and problem.allows(order)
-      else => false
-    }
-  }
-
-  exact = if problem.goal is :late_jobs { late_jobs_rule(problem) } else { delay_rule(problem) }
-  exact else only_order(problem)
-}
-
-// A task that others wait for may be on time in every order, and then its weight only hides the
-// shape. This comes after the other rules, since a weight can also be what makes one fit.
-fn rule_without_idle_weights(problem: Problem) -> Solution? {
-  proved require problem.goal is not :worst_lateness
-  claim if result is some(solution) {
-    any quick_rule(lighter) returned some(found) {
-      found == solution and lighter.goal == problem.goal
-    }
-  }
-
-  if problem.goal is not :weighted_delay or not problem.has_precedence() { return none }
-  lighter = problem.finishing_by(try series_parallel.latest_finishes(problem))
-  if lighter.tasks == problem.tasks { none } else { quick_rule(lighter) }
 }
 
 // The methods size their work by their budget, so a larger one can be slower or unluckier. That's
@@ -258,40 +212,6 @@ fn attempt(problem: Problem, edit budget: Budget, known: [Int]?) -> Solution {
   // Half is held back, so that a method that can't finish leaves something for the search.
   slow = budget.lend(budget.left / 2, (edit share) => slow_exact_method(problem, edit share))
   slow else search.find_order(problem, edit budget, known)
-}
-
-// Precedence and firm due times only take orders away. So where a rule ignores them, but the rule's
-// order happens to keep them, that order is still the best.
-fn if_allowed(problem: Problem, order: [Int], method: Method) -> Solution? {
-  if problem.allows(order) { Solution { order, method } } else { none }
-}
-
-fn late_jobs_rule(problem: Problem) -> Solution? {
-  if_allowed(problem, moore_hodgson.fewest_late(problem), :moore_hodgson)
-}
-
-fn delay_rule(problem: Problem) -> Solution? {
-  densest = ratio.densest_first(problem)
-  if ratio.is_never_early(problem, densest) and problem.allows(densest) {
-    return Solution { order: densest, method: :smith_ratio }
-  }
-
-  if ratio.agreeable_order(problem) is some(order) and problem.allows(order) {
-    return Solution { order, method: :agreeable_order }
-  }
-
-  order = try series_parallel.least_weighted_finish(problem)
-  if ratio.is_never_early(problem, order) {
-    if_allowed(problem, order, :series_parallel)
-  } else {
-    none
-  }
-}
-
-fn only_order(problem: Problem) -> Solution? {
-  order = problem.all_except([])
-  is_chain = order.all(task => task == 0 or problem.is_linked(task - 1, task))
-  if is_chain { Solution { order, method: :only_order } } else { none }
 }
 
 // These are for weighted delay without precedence. They take too long to run without a budget.

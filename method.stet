@@ -1,5 +1,6 @@
 // How an order was found, which decides whether it may be called optimal. A plan that kept its
 // order when it was planned again has the method of the fresh order, which cost no less.
+import ./problem { Problem }
 
 pub table Method     | is_optimal: Bool {
   // Earliest due time first, where a job is also due in time for those that wait for it.
@@ -30,3 +31,10 @@ pub table Method     | is_optimal: Bool {
 
 // An order of a problem's tasks.
 pub data Solution { order: List<Int>, method: Method }
+
+// Precedence and firm due times only take orders away. So where a method ignores them, but finds an
+// order that happens to keep them, that order is still the best.
+pub fn if_allowed(problem: Problem, take found: List<Int>?, method: Method) -> Solution? {
+  order = try found
+  if problem.allows(order) { Solution { order, method } } else { none }
+}
