@@ -1,6 +1,7 @@
 import random
 import ./deadlines { solve }
 import ./input { Goal, Job }
+import ./search
 import /tests/model {
   after_setup, before_shipping, hundred_due_together, job, least_cost, shaped_jobs,
 }
@@ -26,7 +27,7 @@ fn fits_as_it_is(jobs: [Job], goal: Goal) -> Bool {
   problem = Problem(jobs, goal)
   tail = backward.fill_from_end(problem, problem.free_until())
   core = problem.only(problem.all_except(tail))
-  quick_rules.find_order(core) is not none or has_slow_method(core)
+  quick_rules.find_order(core) is not none or fits_with_ends_in(core)
 }
 
 test "the rest is solved as it would be alone, starting when the first jobs end" (seed: Int) {
