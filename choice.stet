@@ -1,7 +1,8 @@
-// Chooses a method by the problem's shape.
+// Chooses a method by the problem's shape, as README.md's table does. quick_rules.stet has the rows
+// that need no budget, and budgeted.stet has the others.
 import ./budget { Budget }
 import ./budgeted
-import ./method { Solution }
+import ./method { Solution, if_allowed }
 import ./methods/backward
 import ./methods/by_hand
 import ./methods/due_order
@@ -59,14 +60,40 @@ fn order_list(problem: Problem, round: Int, edit budget: Budget) -> Solution {
     result.method.is_optimal or problem.cost(result.order) <= problem.cost(order)
   }
 
-  // A firm task that weighs nothing can be late at no cost.
-  by_due = due_order.earliest_due_first(problem)
-  if problem.cost(by_due) == 0 and problem.allows(by_due) {
-    return Solution { order: by_due, method: :earliest_due_first }
-  }
+  found = all_on_time(problem) else order_by_shape(problem, round, edit budget)
+  or_by_hand(problem, found)
+}
 
-  // A task that costs nothing when it's last is last in some best order (Elmaghraby 1968). Setting
-  // those aside makes the problem smaller, and keeps them from hiding the shape of the rest.
+fn all_on_time(problem: Problem) -> Solution? {
+  by_due = due_order.earliest_due_first(problem)
+  if problem.cost(by_due) != 0 { return none }
+
+  // A firm task that weighs nothing can be late at no cost.
+  if_allowed(problem, by_due, :earliest_due_first)
+}
+
+// Gives the first answer that it gets. The methods that spend the budget come last.
+fn order_by_shape(problem: Problem, round: Int, edit budget: Budget) -> Solution {
+  proved require problem.goal is not :worst_lateness
+
+  // The tasks that cost nothing at the end would hide the shape of the others.
+  core = set_aside(problem, round)
+  if quick_rules.find_order(core.problem) is some(found) { return core.put_back(found) }
+
+  // So would the tasks that have to be first or last. The rest goes through all these steps again.
+  if without_fixed_ends(problem, core, round, edit budget) is some(whole) { return whole }
+
+  // So would a weight that can't matter. It's left in until now, since it may make a rule fit.
+  if quick_rules.without_idle_weights(core.problem) is some(found) { return core.put_back(found) }
+
+  core.put_back(budgeted.find_order(core.problem, edit budget))
+}
+
+// What's left of a list once its `tail` is set aside. `head` has each task's index in that list.
+type Core { problem: Problem, head: List<Int>, tail: List<Int> }
+
+// A task that costs nothing when it's last is last in some best order (Elmaghraby 1968).
+fn set_aside(problem: Problem, round: Int) -> Core {
   tail = if round < single_rounds {
     backward.fill_from_end(problem, problem.free_until())
   } else {
@@ -74,39 +101,28 @@ fn order_list(problem: Problem, round: Int, edit budget: Budget) -> Solution {
   }
 
   head = problem.all_except(tail)
-  core = problem.only(head)
-  var found = quick_rules.find_order(core)
-
-  // The whole list's ends go before the core's, since a rule may fit the rest with those still in.
-  if found is none and not fits_with_ends_in(core) {
-    if order_between_ends(problem, round, edit budget) is some(whole) {
-      return or_by_hand(problem, whole)
-    }
-
-    found = order_between_ends(core, round, edit budget)
-  }
-
-  solution =
-    found else quick_rules.without_idle_weights(core) else budgeted.find_order(core, edit budget)
-  order = solution.order.map(task => head[task]) + tail
-  or_by_hand(problem, Solution { order, method: solution.method })
+  Core { problem: problem.only(head), head, tail }
 }
 
-// The search doesn't start from the order by hand, since it tends to get stuck there. Both a list
-// and its rest are compared, since the fixed tasks change what's put off.
-fn or_by_hand(problem: Problem, take found: Solution) -> Solution {
-  claim result.method == (old found).method
-  claim result == old found
-    or (not result.method.is_optimal
-      and problem.cost(result.order) < problem.cost((old found).order))
+// Turns an order of the core into one of the whole list.
+fn Core.put_back(self, found: Solution) -> Solution {
+  Solution { order: found.order.map(task => @head[task]) + @tail, method: found.method }
+}
 
-  if found.method.is_optimal or problem.goal is not :late_jobs { return found }
-  order = by_hand.putting_off_late(problem) else return found
-  if problem.cost(order) < problem.cost(found.order) {
-    Solution { order, method: found.method }
-  } else {
-    found
-  }
+// Orders the whole list by taking out its fixed ends, or else its core's. The list's go first,
+// since a rule may fit the rest with the core's still in. Returns none if it takes nothing out.
+fn without_fixed_ends(problem: Problem, core: Core, round: Int, edit budget: Budget) -> Solution? {
+  proved require problem.goal is not :worst_lateness and core.problem.goal == problem.goal
+
+  if fits_with_ends_in(core.problem) { return none }
+  order_between_ends(problem, round, edit budget)
+    else core.put_back(try order_between_ends(core.problem, round, edit budget))
+}
+
+// Whether a budgeted method takes the core as it is, though the whole list has fixed ends. A core
+// for :common_due doesn't count, so its ties are broken as they are in the rest between those ends.
+fn fits_with_ends_in(core: Problem) -> Bool {
+  budgeted.fits(:assignment, core) or budgeted.fits(:decomposition, core)
 }
 
 // The fixed tasks cost the same in every order, so the best order of the rest is the best of all.
@@ -134,8 +150,19 @@ fn order_between_ends(problem: Problem, round: Int, edit budget: Budget) -> Solu
   Solution { order: ends.first + middle + ends.last, method: found.method }
 }
 
-// Whether a budgeted method takes the core as it is, though the whole list has fixed ends. A core
-// for :common_due doesn't count, so its ties are broken as they are in the rest between those ends.
-fn fits_with_ends_in(core: Problem) -> Bool {
-  budgeted.fits(:assignment, core) or budgeted.fits(:decomposition, core)
+// The search doesn't start from the order by hand, since it tends to get stuck there. Both a list
+// and its rest are compared, since the fixed tasks change what's put off.
+fn or_by_hand(problem: Problem, take found: Solution) -> Solution {
+  claim result.method == (old found).method
+  claim result == old found
+    or (not result.method.is_optimal
+      and problem.cost(result.order) < problem.cost((old found).order))
+
+  if found.method.is_optimal or problem.goal is not :late_jobs { return found }
+  order = by_hand.putting_off_late(problem) else return found
+  if problem.cost(order) < problem.cost(found.order) {
+    Solution { order, method: found.method }
+  } else {
+    found
+  }
 }

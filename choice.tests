@@ -24,9 +24,7 @@ fn has_fixed_job(jobs: [Job]) -> Bool {
 }
 
 fn fits_as_it_is(jobs: [Job], goal: Goal) -> Bool {
-  problem = Problem(jobs, goal)
-  tail = backward.fill_from_end(problem, problem.free_until())
-  core = problem.only(problem.all_except(tail))
+  core = set_aside(Problem(jobs, goal), 0).problem
   quick_rules.find_order(core) is not none or fits_with_ends_in(core)
 }
 

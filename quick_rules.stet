@@ -38,7 +38,7 @@ pub fn find_order(problem: Problem) -> Solution? {
 }
 
 // A task that others wait for may be on time in every order, and then its weight only hides the
-// shape. This is worth trying last, since a weight can also be what makes a rule fit.
+// shape. This tries the rules without such weights.
 pub fn without_idle_weights(problem: Problem) -> Solution? {
   proved require problem.goal is not :worst_lateness
   claim if result is some(solution) {
