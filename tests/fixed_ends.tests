@@ -53,6 +53,14 @@ test "a rule that fits the whole list is still the one that's used" {
   expect solve(jobs, :weighted_delay).method == :series_parallel
 }
 
+test "with one due time, ties are broken as in the rest between the fixed jobs" {
+  rest = [job("a", 4, 10, 5), job("b", 5, 10, 6), job("c", 5, 10, 6)]
+  jobs = [job("bill", 1, 99, after: ["c", "ship"])] + before_shipping(rest, job("ship", 1, 99))
+  plan = solve(jobs, :weighted_delay)
+  expect plan.method == :common_due
+  expect plan.order() == solve(rest, :weighted_delay).order() + ["ship", "bill"]
+}
+
 test "a rest with no exact method is only called optimal if the search finishes" {
   rest = [job("a", 3, 8), job("b", 2, 9, 5, ["a"]), job("c", 2, 7, 2), job("d", 1, 11, 3)]
   jobs = after_setup(job("setup", 5, 0), rest)
