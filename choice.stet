@@ -97,7 +97,7 @@ fn set_aside(problem: Problem, round: Int) -> Core {
   tail = if round < single_rounds {
     backward.fill_from_end(problem, problem.free_until())
   } else {
-    fixed_ends.settled_tail(problem)
+    backward.settled_tail(problem)
   }
 
   head = problem.all_except(tail)

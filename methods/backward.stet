@@ -1,10 +1,9 @@
-// Builds an order from its end.
-import ../orders { cannot_grow, ends_on_time, is_ready, is_tail, tail_grows, time_for, waits_for }
+// The rules that build an order from its end. They share a Tail, and differ in which of its free
+// tasks they put last.
+import ../orders { cannot_grow, ends_on_time, is_tail }
 import ../problem { Problem }
 import ./deadline_queue { DeadlineQueue }
-import ./waiting {
-  count_waiting, counts_waiting, free_is_ready, is_free, none_waiting, release_predecessors,
-}
+import ./tail { Tail, ready_is_free }
 
 // Keeps putting last a task that nothing left waits for, and that meets its deadline there, until
 // there's no such task. Returns those tasks, in the order that they'd run.
@@ -17,7 +16,32 @@ pub fn fill_from_end(problem: Problem, deadlines: [Int]) -> List<Int> {
   claim is_tail(problem, result) and ends_on_time(problem, deadlines, result)
   claim cannot_grow(problem, deadlines, result)
 
-  fill(problem, deadlines, none)
+  var tail = Tail(problem), queue = DeadlineQueue()
+  loop {
+    invariant tail.is_for(problem) and ends_on_time(problem, deadlines, tail.tasks())
+    invariant queue.agrees_with(deadlines, tail.start)
+
+    // Only a free task is on offer, and none of those is lost.
+    invariant every task: Int {
+      if queue.has(task) { tail.is_free(task) }
+    }
+
+    invariant every task in 0..problem.tasks.size {
+      if tail.is_free(task) {
+        tail.tasks().has(task) or tail.is_released(task) or queue.has(task)
+      }
+    }
+
+    if tail.next_released() is some(task) {
+      queue.push(task, deadlines, tail.start)
+    } else {
+      last = queue.pop(deadlines, tail.start) else break
+      tail.place(problem, last)
+    }
+  }
+
+  proof ready_is_free(tail, problem)
+  tail.into_order()
 }
 
 // Returns a guess at a good order. Where no task can go last for free, it gives up the one that's
@@ -28,73 +52,54 @@ pub fn guess_from_end(problem: Problem, guide: [Int]) -> List<Int> {
 
   var ranks = List.filled(problem.tasks.size, 0)
   for rank, task in guide { ranks[task] = rank }
-  fill(problem, problem.free_until(), ranks)
+  give_up_by_rank(problem, problem.free_until(), ranks)
 }
 
-fn fill(problem: Problem, deadlines: [Int], ranks: [Int]?) -> List<Int> {
-  spec count = problem.tasks.size
-
-  proved require deadlines.size == count and if ranks is some(rank_of) { rank_of.size == count }
+// A task is offered both ways, so one that's chosen may have been placed already.
+fn give_up_by_rank(problem: Problem, free_until: [Int], ranks: [Int]) -> List<Int> {
+  proved require free_until.size == problem.tasks.size and ranks.size == problem.tasks.size
   claim never panics
   claim is_tail(problem, result)
-  claim if ranks is none {
-    ends_on_time(problem, deadlines, result) and cannot_grow(problem, deadlines, result)
-  }
 
-  var waited_for_by = count_waiting(problem)
-  var released = none_waiting(waited_for_by)
-  var by_deadline = DeadlineQueue(), by_rank = Heap<(Int, Int)>()
-  var tail = List<Int>(), is_placed = List.filled(deadlines.size, false), now = problem.end
-  spec var placed: [Int] = []
+  var tail = Tail(problem), queue = DeadlineQueue(), by_rank = Heap<(Int, Int)>()
   loop {
-    invariant placed == tail.reversed() and is_tail(problem, placed)
-    invariant now == problem.end - time_for(problem, placed) and now >= 0
-    invariant is_placed.size == count
-      and every task in 0..count { is_placed[task] == placed.has(task) }
-    invariant waited_for_by.size == count and counts_waiting(waited_for_by, problem, placed)
-    invariant by_deadline.agrees_with(deadlines, now)
-    invariant if ranks is none {
-      by_rank.size == 0 and ends_on_time(problem, deadlines, placed)
-    }
-
-    // Only a task that nothing waits for is on offer, and none of those is lost.
-    invariant every task in released { is_free(waited_for_by, task) }
+    invariant tail.is_for(problem) and queue.agrees_with(free_until, tail.start)
     invariant every task: Int {
-      if by_deadline.has(task) { is_free(waited_for_by, task) }
+      if queue.has(task) { tail.is_free(task) }
     }
 
-    invariant every entry in by_rank.items() { is_free(waited_for_by, entry.1) }
-    invariant every task in 0..count {
-      if is_free(waited_for_by, task) {
-        is_placed[task] or released.has(task) or by_deadline.has(task)
-      }
+    invariant every entry in by_rank.items() { tail.is_free(entry.1) }
+
+    if tail.next_released() is some(task) {
+      queue.push(task, free_until, tail.start)
+      if not problem.tasks[task].firm { by_rank.push((ranks[task], task), (a, b) => a > b) }
+    } else {
+      last = queue.pop(free_until, tail.start) else by_rank.pop((a, b) => a > b)?.1 else break
+      tail.place(problem, last)
     }
-
-    if released.pop() is some(task) {
-      by_deadline.push(task, deadlines, now)
-      if ranks is some(rank_of) and not problem.tasks[task].firm {
-        by_rank.push((rank_of[task], task), (a, b) => a > b)
-      }
-
-      continue
-    }
-
-    last = by_deadline.pop(deadlines, now) else by_rank.pop((a, b) => a > b)?.1 else break
-    prove is_free(waited_for_by, last)
-    if is_placed[last] { continue }
-    proof free_is_ready(waited_for_by, problem, placed, last)
-    proof tail_grows(problem, deadlines, last, placed)
-    release_predecessors(problem, last, edit waited_for_by, edit released, proof_only(placed))
-    is_placed[last] = true
-    tail.push(last)
-    now -= problem.tasks[last].duration
-    spec placed = [last] + placed
   }
 
-  prove every task in 0..count {
-    if is_ready(problem, task, placed) { is_free(waited_for_by, task) }
+  tail.into_order()
+}
+
+// Keeps putting last a task that costs nothing there, or that's the only one that could go there.
+// Some best order ends with these tasks, which it returns in the order that they'd run.
+pub fn settled_tail(problem: Problem) -> List<Int> {
+  claim is_tail(problem, result)
+
+  free_until = problem.free_until()
+  var tail = Tail(problem), ready = Heap<(Int, Int)>()
+  loop {
+    invariant tail.is_for(problem) and every entry in ready.items() { tail.is_free(entry.1) }
+
+    if tail.next_released() is some(task) {
+      ready.push((free_until[task], task), (a, b) => a > b)
+    } else {
+      (until, last) = ready.pop((a, b) => a > b) else break
+      if tail.start > until and ready.size > 0 { break }
+      tail.place(problem, last)
+    }
   }
 
-  tail.reverse()
-  tail
+  tail.into_order()
 }

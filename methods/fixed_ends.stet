@@ -2,7 +2,6 @@
 // every order, including the problem's own, and those that wait for all the others come last.
 import ../orders { full_has_all, is_tail, waits_for }
 import ../problem { Problem }
-import ./waiting
 
 // Every order has `first`, then the rest in some order, and then `last`.
 pub data Ends { first: List<Int>, rest: List<Int>, last: List<Int> }
@@ -63,28 +62,6 @@ fn count_last(problem: Problem) -> Int {
   }
 
   count
-}
-
-// Keeps putting last a task that costs nothing there, or that's the only one that could go there.
-// Some best order ends with these tasks, which it returns in the order that they'd run.
-pub fn settled_tail(problem: Problem) -> List<Int> {
-  free_until = problem.free_until()
-  var waited_for_by = waiting.count_waiting(problem), ready = Heap<(Int, Int)>()
-  for task in waiting.none_waiting(waited_for_by) {
-    ready.push((free_until[task], task), (a, b) => a > b)
-  }
-
-  var tail = List<Int>(), now = problem.end
-  while ready.pop((a, b) => a > b) is some((until, last)) and (now <= until or ready.size == 0) {
-    tail.push(last)
-    now -= problem.tasks[last].duration
-    for task in problem.predecessors[last] {
-      waited_for_by[task] -= 1
-      if waited_for_by[task] == 0 { ready.push((free_until[task], task), (a, b) => a > b) }
-    }
-  }
-
-  tail.reversed()
 }
 
 spec fn is_order(problem: Problem, order: [Int]) -> Bool {
