@@ -6,6 +6,7 @@ import ../method { Solution }
 import ../problem { Problem }
 import ./bounds { Bounds }
 import ./ratio
+import ./waiting { count_waiting }
 
 // The most sets to remember, if they fit. Past that the search is only slower.
 const default_memory = 1 << 20
@@ -41,7 +42,7 @@ pub fn find_order(
     best: known,
     best_cost: problem.cost(known),
     unplaced: BitSet.new().complement(known.size),
-    waited_for_by: problem.successors.map(later => later.size),
+    waited_for_by: count_waiting(problem),
     now: problem.end,
     most_remembered: min(most_remembered, most_table_bytes / bytes_per_set(known.size)),
   }
@@ -56,6 +57,8 @@ pub fn find_order(
 // What it takes to remember a set: a bit for each task, its cost and its place in the table.
 fn bytes_per_set(task_count: Size) -> Int { task_count / 8 + 64 }
 
+// It builds from the end too, but keeps no Tail. It takes choices back, and looks at every task for
+// each choice, so it has no use for being told which have just become free.
 type Search {
   limits: Bounds,
   // Every task, in the order to try them.

@@ -2,9 +2,10 @@
 import ../orders { meets }
 
 pub type DeadlineQueue { too_late: Heap<(Int, Int)>, on_time: Heap<Int> }
-  claim is_heap(@too_late.items(), is_later)
+  claim is_heap(@too_late.items(), has_later_deadline)
 
-fn is_later(a: (Int, Int), b: (Int, Int)) -> Bool { a.0 > b.0 }
+// Ties need no order, since tasks with one deadline all become on time together.
+fn has_later_deadline(a: (Int, Int), b: (Int, Int)) -> Bool { a.0 > b.0 }
 
 pub fn DeadlineQueue.new() -> DeadlineQueue {
   claim every task: Int { not result.has(task) }
@@ -20,7 +21,7 @@ pub fn DeadlineQueue.push(edit self, task: Int, deadlines: [Int], now: Int) {
   if deadlines[task] >= now {
     @on_time.push(task, (a, b) => a > b)
   } else {
-    @too_late.push((deadlines[task], task), is_later)
+    @too_late.push((deadlines[task], task), has_later_deadline)
   }
 }
 
@@ -39,7 +40,7 @@ pub fn DeadlineQueue.pop(edit self, deadlines: [Int], now: Int) -> Int? {
     invariant every other: Int { @has(other) == (old self).has(other) }
 
     @on_time.push(task, (a, b) => a > b)
-    @too_late.pop(is_later)
+    @too_late.pop(has_later_deadline)
   }
 
   @on_time.pop((a, b) => a > b)

@@ -20,40 +20,42 @@ pub fn keeping_firm(problem: Problem) -> List<Int> {
 }
 
 // Keeps putting last the task that's due latest, of those that meet their deadlines there. Neither
-// time is later for a task than for those that wait for it, so this keeps the precedence.
+// time is later for a task than for those that wait for it, so this keeps the precedence
+// without a Tail. Every task is thus on offer from the start, and one sort does the work of a
+// DeadlineQueue, which is for tasks that come one at a time and gives back the highest index.
 fn within_deadlines(problem: Problem, dues: [Int], deadlines: [Int]) -> List<Int> {
   proved require dues.size == problem.tasks.size and are_needed(problem, deadlines)
   claim is_sorted_by(problem, dues, result)
 
-  var too_late = problem.order_by(task => deadlines[task]), on_time = Heap<(Int, Int)>()
+  var by_deadline = problem.order_by(task => deadlines[task]), by_due = Heap<(Int, Int)>()
   var tail = List<Int>(), now = problem.end
   spec var placed: [Int] = []
   while tail.size < problem.tasks.size {
     invariant placed == tail.reversed() and placed.size <= dues.size
     invariant now == problem.end - time_for(problem, placed) and ends_sorted(problem, dues, placed)
-    invariant every task in too_late { may_precede(problem, dues, task, placed) }
-    invariant every i in 0..too_late.size {
-      every j in 0..i { deadlines[too_late[j]] <= deadlines[too_late[i]] }
+    invariant every task in by_deadline { may_precede(problem, dues, task, placed) }
+    invariant every i in 0..by_deadline.size {
+      every j in 0..i { deadlines[by_deadline[j]] <= deadlines[by_deadline[i]] }
     }
 
-    invariant is_heap(on_time.items(), is_later)
-    invariant every entry in on_time.items() {
+    invariant is_heap(by_due.items(), is_due_later)
+    invariant every entry in by_due.items() {
       may_precede(problem, dues, entry.1, placed) and entry.0 == dues[entry.1]
     }
 
-    if too_late.last() is some(task) and deadlines[task] >= now {
-      on_time.push((dues[task], task), is_later)
-      too_late.pop()
+    if by_deadline.last() is some(task) and deadlines[task] >= now {
+      by_due.push((dues[task], task), is_due_later)
+      by_deadline.pop()
       continue
     }
 
-    (_, last) = on_time.pop(is_later) else panic("an overbooked list is refused")
+    (_, last) = by_due.pop(is_due_later) else panic("an overbooked list is refused")
 
     // Each task that's left is either needed before this one finishes,
-    prove every task in too_late { deadlines[task] < now }
+    prove every task in by_deadline { deadlines[task] < now }
 
     // or due no later.
-    prove every entry in on_time.items() { dues[entry.1] <= dues[last] }
+    prove every entry in by_due.items() { dues[entry.1] <= dues[last] }
     proof sorted_tail_grows(problem, dues, last, placed)
     tail.push(last)
     now -= problem.tasks[last].duration
@@ -64,7 +66,8 @@ fn within_deadlines(problem: Problem, dues: [Int], deadlines: [Int]) -> List<Int
   tail
 }
 
-fn is_later(a: (Int, Int), b: (Int, Int)) -> Bool { a > b }
+// A tie goes to the higher index, so a task is placed before those that it waits for.
+fn is_due_later(a: (Int, Int), b: (Int, Int)) -> Bool { a > b }
 
 // Tightens each task's due time so that there's still time for the tasks that wait for it.
 fn tightened_dues(problem: Problem) -> List<Int> {
