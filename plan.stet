@@ -8,6 +8,7 @@ import ./input { Goal, Job, Refusal }
 import ./method { Method }
 import ./orders
 import ./promising
+import ./proofs/finish_times { duration_at, finish_is_sum }
 import ./replanning { are_left, carries_on, is_carried_over, is_valid_report, jobs_left }
 import ./safety { can_finish_by, is_valid_job, is_valid_request }
 import ./solving
@@ -231,13 +232,13 @@ fn lay_out(jobs: [Job], order: [Int], start: Int) -> List<Slot> {
   var slots = List<Slot>(), now = start
   for done, at in order {
     invariant is_layout(slots, start, jobs, order[..done])
-      and now == start + time_for(jobs, order[..done])
+      and now == start + total_duration(jobs, order[..done])
     invariant now == safety.end_of(slots, start)
       and now >= start
       and every slot in slots { slot.start >= start and slot.finish <= now }
 
     job = jobs[at]
-    prove now + job.duration == start + time_for(jobs, order[..done + 1])
+    prove now + job.duration == start + total_duration(jobs, order[..done + 1])
     finish = now + job.duration
     slots.push(Slot { job, start: now, finish, lateness: finish - job.due })
     now = finish
@@ -335,7 +336,7 @@ spec fn has_firm_on_time(slots: [Slot]) -> Bool {
 
 // The first job starts at `start` and each other one as the last ends, and each gets its whole
 // duration.
-spec fn has_true_times(slots: [Slot], start: Int) -> Bool {
+pub spec fn has_true_times(slots: [Slot], start: Int) -> Bool {
   every i, slot in slots {
     slot.start == (if i == 0 { start } else { slots[i - 1].finish })
       and slot.finish == slot.start + slot.job.duration

@@ -6,6 +6,7 @@ import ./methods/backward
 import ./orders
 import ./plan { Slot, is_schedule }
 import ./problem { Problem, Task, links_go_back, positions_of }
+import ./proofs/finish_times { finish_is_sum }
 import ./safety {
   Order, are_known, can_finish_by, end_of, fits, is_in_time, is_safe, is_valid_job,
   is_valid_request, length_of, must_follow, work_in, worst_cost,
@@ -122,7 +123,7 @@ fn with_new_job(slots: [Slot], start: ProofOnly<Int>, duration: Int, after: [Tex
   })
 
   prove start + tasks.sum(task => task.duration) == end_of(slots, start) + duration by {
-    durations_add_up(slots, start, tasks, slots.size)
+    finish_is_sum(slots, start, tasks[..slots.size], task => task.duration)
   }
 
   Problem.of_tasks(:late_jobs, tasks, predecessors)

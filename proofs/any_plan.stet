@@ -2,8 +2,9 @@
 import ../firm { Work, is_needed_before, is_overbooked, overruns }
 import ../input { Job }
 import ../orders { are_positions, time_for }
-import ../plan { Plan, Slot, has_exactly }
+import ../plan { Plan, has_exactly }
 import ../problem { Problem }
+import ./finish_times { duration_at, finish_is_sum }
 
 pub spec fn is_plan_for(jobs: [Job], problem: Problem, other: Plan) -> Bool {
   problem.stands_for(jobs, other.start) and has_exactly(other.slots, jobs)
@@ -80,26 +81,14 @@ pub proof fn first_is_soonest(jobs: [Job], problem: Problem, other: Plan, tasks:
   }
 
   last = highest(places)
-  prove places.sum(at => duration_at(other.slots, at)) == time_for(problem, tasks)
-  orders.sum_within_range(places, last + 1, at => duration_at(other.slots, at))
-  finish_is_sum(other, last + 1)
-}
-
-spec fn duration_at(slots: [Slot], at: Int) -> Int {
-  if 0 <= at < slots.size { slots[at].job.duration } else { 0 }
+  planned = other.slots.map(slot => slot.job)
+  prove places.sum(at => duration_at(planned, at)) == time_for(problem, tasks)
+  orders.sum_within_range(places, last + 1, at => duration_at(planned, at))
+  finish_is_sum(other.slots, other.start, range_list(0, last + 1), at => duration_at(planned, at))
 }
 
 spec fn position_of(other: Plan, job: Job) -> Int {
   other.slots.find_where(slot => slot.job == job) else -1
-}
-
-proof fn finish_is_sum(each_plan: Plan, count: Int) {
-  require 1 <= count <= each_plan.slots.size
-  decreases count
-  claim each_plan.slots[count - 1].finish
-    == each_plan.start + range_list(0, count).sum(at => duration_at(each_plan.slots, at))
-
-  if count > 1 { finish_is_sum(each_plan, count - 1) }
 }
 
 spec fn highest(numbers: [Int]) -> Int {

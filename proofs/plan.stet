@@ -1,11 +1,7 @@
 // Shows that laying out a safe order gives a plan, so that `add` needs no checks as it runs.
 part of plan
 
-spec fn time_for(jobs: [Job], order: [Int]) -> Int { order.sum(at => duration_at(jobs, at)) }
-
-spec fn duration_at(jobs: [Job], at: Int) -> Int {
-  if 0 <= at < jobs.size { jobs[at].duration } else { 0 }
-}
+spec fn total_duration(jobs: [Job], order: [Int]) -> Int { order.sum(at => duration_at(jobs, at)) }
 
 // The jobs are those from before and then the added one, and the order of them is safe.
 spec fn is_addition(before: [Slot], start: Int, added: Job, jobs: [Job], order: [Int]) -> Bool {
@@ -16,18 +12,10 @@ spec fn is_addition(before: [Slot], start: Int, added: Job, jobs: [Job], order: 
     and safety.is_safe(before, start, added.duration, added.after, added.due, order)
 }
 
-proof fn finish_is_sum(slots: [Slot], start: Int, jobs: [Job], order: [Int], at: Int) {
-  require is_layout(slots, start, jobs, order), 0 <= at < slots.size
-  decreases at
-  claim slots[at].finish == start + time_for(jobs, order[..at + 1])
-
-  if at > 0 { finish_is_sum(slots, start, jobs, order, at - 1) }
-}
-
 proof fn safe_finish(before: [Slot], start: Int, added: Job, jobs: [Job], order: [Int], at: Int) {
   require is_addition(before, start, added, jobs, order), added.duration >= 0, 0 <= at < order.size
 
-  spec finish = start + time_for(jobs, order[..at + 1])
+  spec finish = start + total_duration(jobs, order[..at + 1])
   claim safety.is_in_time(before, added.due, order[at], finish)
   claim finish <= safety.end_of(before, start) + added.duration
 
@@ -38,7 +26,7 @@ proof fn safe_finish(before: [Slot], start: Int, added: Job, jobs: [Job], order:
   )
   orders.sum_within_range(order[..at + 1], jobs.size, job => duration_at(jobs, job))
   first = range_list(0, before.size)
-  if before.size > 0 { finish_is_sum(before, start, jobs, first, before.size - 1) }
+  finish_is_sum(before, start, first, job => duration_at(jobs, job))
 }
 
 proof fn safe_order_fits(
@@ -52,7 +40,7 @@ proof fn safe_order_fits(
   require is_addition(before, start, added, jobs, order), is_valid_job(before, start, goal, added)
   claim every at, job in order {
     0 <= job < jobs.size
-      and start + time_for(jobs, order[..at + 1]) - min(jobs[job].due, 0) <= Int.max_value()
+      and start + total_duration(jobs, order[..at + 1]) - min(jobs[job].due, 0) <= Int.max_value()
   } by {
     safe_finish(before, start, added, jobs, order, at)
   }
@@ -82,7 +70,7 @@ proof fn safe_order_keeps_jobs(
   prove every at, slot in slots {
     safety.is_in_time(before, added.due, order[at], slot.finish)
   } by {
-    finish_is_sum(slots, start, jobs, order, at)
+    finish_is_sum(slots, start, order[..at + 1], job => duration_at(jobs, job))
   }
 }
 
@@ -146,7 +134,7 @@ proof fn safe_cost_fits(
   prove every at, slot in slots {
     0 <= slot.job.weight * max(slot.lateness, 0) <= worst_at(before, end, order[at])
   } by {
-    finish_is_sum(slots, start, jobs, order, at)
+    finish_is_sum(slots, start, order[..at + 1], job => duration_at(jobs, job))
     safe_finish(before, start, added, jobs, order, at)
   }
 

@@ -31,27 +31,6 @@ proof fn worst_costs_add_up(slots: [Slot], start: Int, end: Int, at: Int) {
   claim so_far <= slots.sum(slot => worst_cost(slot, end)) and worst_cost(slots[at], end) >= 0
 }
 
-// In the problem's own order, each of the plan's jobs finishes when it did.
-proof fn keeps_its_finish(
-  slots: [Slot],
-  start: Int,
-  duration: Int,
-  after: [Text],
-  problem: Problem,
-  job: Int,
-) {
-  require is_schedule(slots, start),
-    describes(problem, slots, duration, after),
-    0 <= job <= slots.size
-  decreases job
-  claim start + orders.time_for(problem, range_list(0, job + 1))
-    == if job < slots.size { slots[job].finish } else { end_of(slots, start) + duration }
-
-  if job > 0 {
-    keeps_its_finish(slots, start, duration, after, problem, job - 1)
-  }
-}
-
 proof fn same_work(slots: [Slot], duration: Int, after: [Text], problem: Problem, jobs: [Int]) {
   require describes(problem, slots, duration, after), orders.are_positions(jobs, slots.size + 1)
   claim work_in(slots, duration, jobs) == orders.time_for(problem, jobs)
@@ -112,10 +91,11 @@ proof fn safe_from_tail_start(
   }
 
   if due >= earliest {
+    // In the problem's own order, each of the plan's jobs finishes when it did.
     prove every job in 0..slots.size {
       orders.meets(asked, job, orders.time_for(problem, range_list(0, job + 1)))
     } by {
-      keeps_its_finish(slots, start, duration, after, problem, job)
+      finish_is_sum(slots, start, range_list(0, job + 1), task => orders.duration_of(problem, task))
     }
 
     orders.completed_is_feasible(problem, asked, tail, slots.size + 1)
@@ -160,13 +140,4 @@ proof fn safe_if_full(
       safe_is_feasible(slots, start, duration, after, due, problem, deadlines, order.positions)
     }
   }
-}
-
-proof fn durations_add_up(slots: [Slot], start: Int, tasks: [Task], count: Int) {
-  require is_schedule(slots, start), 0 <= count <= slots.size < tasks.size
-  require every job, slot in slots { tasks[job].duration == slot.job.duration }
-  decreases count
-  claim start + tasks[..count].sum(task => task.duration) == end_of(slots[..count], start)
-
-  if count > 0 { durations_add_up(slots, start, tasks, count - 1) }
 }

@@ -7,10 +7,11 @@
 import ../firm { is_needed_before }
 import ../input { Job }
 import ../methods/due_order { are_tightened, is_by_due_time, is_sorted_by }
-import ../orders { time_for }
+import ../orders { duration_of, time_for }
 import ../plan { Plan }
 import ../problem { Problem }
 import ./any_plan { is_done_before, is_done_by, is_plan_for }
+import ./finish_times { finish_is_sum }
 
 pub proof fn is_least(jobs: [Job], problem: Problem, order: [Int], ours: Plan) {
   require follows(jobs, problem, order, ours), is_by_due_time(problem, order)
@@ -87,7 +88,7 @@ proof fn is_no_later(
   }
 
   any_plan.first_is_soonest(jobs, problem, other, first, time)
-  finish_is_work(jobs, problem, order, ours, at)
+  finish_is_sum(ours.slots, ours.start, first, task => duration_of(problem, task))
 }
 
 proof fn meets_tightened_due(jobs: [Job], problem: Problem, dues: [Int], other: Plan, task: Int) {
@@ -106,12 +107,4 @@ proof fn meets_tightened_due(jobs: [Job], problem: Problem, dues: [Int], other: 
       other.start + dues[next] + other.cost,
     )
   }
-}
-
-proof fn finish_is_work(jobs: [Job], problem: Problem, order: [Int], ours: Plan, at: Int) {
-  require follows(jobs, problem, order, ours), 0 <= at < order.size
-  decreases at
-  claim ours.slots[at].finish == ours.start + time_for(problem, order[..at + 1])
-
-  if at > 0 { finish_is_work(jobs, problem, order, ours, at - 1) }
 }
