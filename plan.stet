@@ -9,7 +9,7 @@ import ./method { Method }
 import ./orders
 import ./promising
 import ./proofs/finish_times { duration_at, finish_is_sum }
-import ./replanning { are_left, carries_on, is_carried_over, is_valid_report, jobs_left }
+import ./replanning { are_jobs_left, carries_on, is_valid_report, jobs_left, stays_as }
 import ./safety { can_finish_by, is_valid_job, is_valid_request }
 import ./solving
 
@@ -132,14 +132,13 @@ pub fn Plan.replan(
   // Each unfinished job is kept, and no other. No plan has a name twice.
   claim if succeeds {
     every slot in old @slots {
-      done.has(slot.job.name)
-        or any kept in @slots { is_carried_over(slot.job, kept.job, done, release) }
+      done.has(slot.job.name) or any kept in @slots { stays_as(slot.job, kept.job, done, release) }
     }
   }
 
   claim if succeeds {
     every kept in @slots {
-      any slot in old @slots { is_carried_over(slot.job, kept.job, done, release) }
+      any slot in old @slots { stays_as(slot.job, kept.job, done, release) }
     }
   }
 
@@ -168,7 +167,7 @@ pub fn Plan.replan(
   // which was found for the same jobs, start and goal.
   claim if succeeds {
     any solving.solve_from(start, jobs, goal, given) returned made {
-      are_left(old @slots, jobs, done, release)
+      are_jobs_left(old @slots, jobs, done, release)
         and start == now
         and goal == @goal
         and given == budget
@@ -180,6 +179,7 @@ pub fn Plan.replan(
 
   if now < @start { fail :before_start(@start) }
   left = jobs_left(@slots, done, release)
+  proof replanning.none_is_lost(@slots, left, done, release)
   fresh = solving.solve_from(now, left, @goal, budget)
   self = carry_on(left, fresh) else fresh
 }

@@ -8,8 +8,7 @@ pub fn jobs_left(slots: [Slot], done: [Text], release: [Text]) -> List<Job> {
   proved require has_unique_names(slots)
   claim succeeds == is_valid_report(slots, done, release)
   claim if fails { fails :unknown_job(_) | :out_of_order(_) }
-  claim if succeeds { are_carried_over(slots, result, done, release) }
-  claim if succeeds { are_left(slots, result, done, release) }
+  claim if succeeds { are_jobs_left(slots, result, done, release) }
 
   positions = positions_by_name(slots)
   check_known(done, positions)
@@ -30,7 +29,7 @@ pub fn jobs_left(slots: [Slot], done: [Text], release: [Text]) -> List<Job> {
   released = Set.of(release)
   var left = List<Job>()
   for at, slot in slots {
-    invariant are_in_order(unfinished(slots[..at], done), left, done, release)
+    invariant are_jobs_left(slots[..at], left, done, release)
 
     job = slot.job
     if finished.has(job.name) { continue }
@@ -79,8 +78,8 @@ spec fn may_be_done(job: Job, done: [Text]) -> Bool {
   every name in job.after { done.has(name) }
 }
 
-// The job is unfinished, and is the same but for a release and the links to finished jobs.
-pub spec fn is_carried_over(job: Job, kept: Job, done: [Text], release: [Text]) -> Bool {
+// The job is unfinished, and `kept` is the same but for a release and the links to finished jobs.
+pub spec fn stays_as(job: Job, kept: Job, done: [Text], release: [Text]) -> Bool {
   not done.has(job.name)
     and kept.name == job.name
     and kept.duration == job.duration
@@ -90,29 +89,28 @@ pub spec fn is_carried_over(job: Job, kept: Job, done: [Text], release: [Text]) 
     and kept.after == job.after.filter(name => not done.has(name))
 }
 
-spec fn are_carried_over(slots: [Slot], left: [Job], done: [Text], release: [Text]) -> Bool {
-  (every slot in slots {
-    done.has(slot.job.name) or any kept in left { is_carried_over(slot.job, kept, done, release) }
-  })
-    and every kept in left {
-      any slot in slots { is_carried_over(slot.job, kept, done, release) }
-    }
+// Whether `jobs` are what the unfinished jobs of `slots` stay as, in the same order.
+pub spec fn are_jobs_left(slots: [Slot], jobs: [Job], done: [Text], release: [Text]) -> Bool {
+  left = unfinished(slots, done)
+  jobs.size == left.size and every at, slot in left { stays_as(slot.job, jobs[at], done, release) }
 }
 
-// Whether `later` has just the unfinished jobs of `slots`, in the same order.
+// Whether a later plan runs the jobs that are left in that order.
 pub spec fn carries_on(slots: [Slot], later: [Slot], done: [Text], release: [Text]) -> Bool {
-  are_left(slots, later.map(slot => slot.job), done, release)
-}
-
-pub spec fn are_left(slots: [Slot], jobs: [Job], done: [Text], release: [Text]) -> Bool {
-  are_in_order(unfinished(slots, done), jobs, done, release)
+  are_jobs_left(slots, later.map(slot => slot.job), done, release)
 }
 
 spec fn unfinished(slots: [Slot], done: [Text]) -> [Slot] {
   slots.filter(slot => not done.has(slot.job.name))
 }
 
-spec fn are_in_order(slots: [Slot], left: [Job], done: [Text], release: [Text]) -> Bool {
-  left.size == slots.size
-    and every at, slot in slots { is_carried_over(slot.job, left[at], done, release) }
+pub proof fn none_is_lost(slots: [Slot], jobs: [Job], done: [Text], release: [Text]) {
+  require are_jobs_left(slots, jobs, done, release)
+  claim every slot in slots {
+    done.has(slot.job.name) or any kept in jobs { stays_as(slot.job, kept, done, release) }
+  } by {
+    if unfinished(slots, done).find_where(other => other == slot) is some(at) {
+      prove stays_as(slot.job, jobs[at], done, release)
+    }
+  }
 }
