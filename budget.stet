@@ -6,9 +6,14 @@ pub type Steps = Int where it >= 0
 // Enough for about a second of searching, or longer on a very long list.
 pub const default_budget = 100_000_000
 
-// The most that a method may keep in a table, by its own estimate, whatever the budget. Only one
-// runs at a time. Callers are promised 500 MB, which leaves room for a table's spare capacity.
+// The most that the decomposition or the search may keep in its table, by its own estimate,
+// whatever the budget. Only one method runs at a time. Callers are promised 500 MB, which leaves
+// room for a table's spare capacity.
 pub const most_table_bytes = 300_000_000
+
+// :common_due has this lower limit in place of most_table_bytes. Its table grows with the times,
+// and its size is known before any work is done, so a list that needs more is searched.
+pub const most_common_due_bytes = 64 << 20
 
 // It can't be copied, so no step can be spent twice.
 pub unique type Budget { pub readonly left: Steps }

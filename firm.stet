@@ -1,9 +1,7 @@
 // Works out what firm due times ask of the other tasks, and whether they can all be kept.
 import ./input { Job, Refusal }
 import ./orders { are_positions, time_for }
-import ./problem { Problem }
-
-const no_deadline = Int.max_value()
+import ./problem { Problem, no_deadline }
 
 // Refuses the jobs if no order has all the firm ones on time.
 pub fn check_not_overbooked(jobs: [Job], problem: Problem) {

@@ -35,7 +35,7 @@ pub type Plan {
   claim has_firm_on_time(@slots)
   claim @start >= 0 and every slot in @slots { slot.start >= @start }
 
-// Whether it's known that no order costs less.
+// Whether it's known that no order which has the firm jobs on time costs less.
 pub fn Plan.is_optimal(self) -> Bool {
   claim result == (@method is not :unfinished_search | :job_added)
 

@@ -3,7 +3,11 @@ import graph
 import ./input { Goal, Job, Refusal, delay_at, has_valid_names, has_valid_numbers, is_well_formed }
 import ./orders
 
-// A job's numbers, and its position in the caller's list.
+// The deadline of a task that may finish at any time.
+pub const no_deadline = Int.max_value()
+
+// A job's numbers. `job` is its position in the list that its problem was made from, which is the
+// caller's jobs for `Problem.new`, and the members for `Problem.part`.
 pub data Task { job: Int, duration: Int, due: Int, weight: Int, firm: Bool }
 
 pub fn Task.may_finish_at(self, time: Int) -> Bool { not @firm or time <= @due }

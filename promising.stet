@@ -5,15 +5,15 @@ import ./input { Goal, Job, Refusal }
 import ./methods/backward
 import ./orders
 import ./plan { Slot, is_schedule }
-import ./problem { Problem, Task, links_go_back, positions_of }
+import ./problem { Problem, Task, links_go_back, no_deadline, positions_of }
 import ./proofs/finish_times { finish_is_sum }
 import ./safety {
   Order, are_known, can_finish_by, end_of, fits, is_in_time, is_safe, is_valid_job,
   is_valid_request, length_of, must_follow, work_in, worst_cost,
 }
 
-const no_deadline = Int.max_value()
-const before_start = -1
+// No order meets this deadline, since a problem's work starts at 0.
+const missed_deadline = -1
 
 // Returns the earliest that the new job can finish. That's when it runs just before all the jobs
 // that can wait for it. With a deadline that it can't meet, those are just the ones that get
@@ -31,7 +31,7 @@ pub fn earliest_finish(slots: [Slot], start: Int, goal: Goal, duration: Int, aft
   if duration < 0 { fail Refusal.negative_duration("the new job") }
   check_fits(slots, start, goal, duration)
   problem = with_new_job(slots, proof_only(start), duration, after)
-  deadlines = deadlines_with(slots, start, before_start)
+  deadlines = deadlines_with(slots, start, missed_deadline)
   tail = backward.fill_from_end(problem, deadlines)
   spec earliest = start + problem.end - orders.time_for(problem, tail)
   prove every due: Int {
@@ -134,7 +134,7 @@ fn deadlines_with(slots: [Slot], start: Int, due: Int) -> List<Int> {
   proved require is_schedule(slots, start)
   claim are_deadlines(result, slots, start, due)
 
-  asked = if due < start { before_start } else { due - start }
+  asked = if due < start { missed_deadline } else { due - start }
   slots.map(slot => if slot.is_late() { no_deadline } else { slot.job.due - start }) + [asked]
 }
 

@@ -9,7 +9,7 @@ import ./ratio
 import ./waiting { count_waiting }
 
 // The most sets to remember, if they fit. Past that the search is only slower.
-const default_memory = 1 << 20
+const most_sets = 1 << 20
 
 // What a choice costs besides its looks at each task, mostly to look its set up.
 const steps_per_choice = 40
@@ -19,7 +19,7 @@ pub fn find_order(
   problem: Problem,
   known: [Int],
   edit budget: Budget,
-  most_remembered: Size = default_memory,
+  most_remembered: Size = most_sets,
 ) -> Solution {
   claim budget.left <= old budget.left
   claim result.method is :finished_search | :unfinished_search

@@ -2,15 +2,12 @@
 // order has the on-time tasks, then one that runs over the due time, and then the others with the
 // densest first. So it tries each task as that pivot, and chooses which others follow it.
 import bitset { BitSet }
-import ../budget { Budget }
+import ../budget { Budget, most_common_due_bytes }
 import ../problem { Problem }
 import ./ratio
 
 // What a row of the table costs besides its cells.
 const steps_per_row = 8
-
-// The table grows with the times, so a generous budget isn't enough to keep it in memory.
-const most_bytes = 64 << 20
 
 // Two rows of costs are kept, and a bit for each cell of every row.
 const bytes_per_column = 32
@@ -32,13 +29,13 @@ pub fn cheapest_order(problem: Problem, edit budget: Budget) -> List<Int>? {
 
   // Whatever the times and the budget, it starts no table that's too large.
   claim before order_around(_, time, _, others) {
-    width_of(problem, time) * (8 * bytes_per_column + others.size) <= 8 * most_bytes
+    width_of(problem, time) * (8 * bytes_per_column + others.size) <= 8 * most_common_due_bytes
   }
 
   count = problem.tasks.size
   due = problem.tasks.first()?.due else return []
   width = width_of(problem, due)
-  if width > most_bytes / (bytes_per_column + count.ceil_div(8)) { return none }
+  if width > most_common_due_bytes / (bytes_per_column + count.ceil_div(8)) { return none }
 
   // Each pivot gets a table, with a row for each task.
   if not budget.spend(count * count * (width + steps_per_row)) { return none }

@@ -17,7 +17,7 @@ spec fn has_links_of(predecessors: [List<Int>], slots: [Slot], after: [Text]) ->
 
 spec fn are_deadlines(deadlines: [Int], slots: [Slot], start: Int, due: Int) -> Bool {
   deadlines.size == slots.size + 1
-    and deadlines[slots.size] == max(due - start, before_start)
+    and deadlines[slots.size] == max(due - start, missed_deadline)
     and every job, slot in slots {
       deadlines[job] == if slot.lateness > 0 { Int.max_value() } else { slot.job.due - start }
     }
@@ -77,7 +77,7 @@ proof fn safe_from_tail_start(
 ) {
   require is_schedule(slots, start),
     describes(problem, slots, duration, after),
-    are_deadlines(deadlines, slots, start, before_start)
+    are_deadlines(deadlines, slots, start, missed_deadline)
   require orders.is_tail(problem, tail),
     orders.ends_on_time(problem, deadlines, tail),
     orders.cannot_grow(problem, deadlines, tail)
@@ -85,7 +85,7 @@ proof fn safe_from_tail_start(
   spec earliest = start + problem.end - orders.time_for(problem, tail)
   claim can_finish_by(slots, start, duration, after, due) == (due >= earliest)
 
-  asked = deadlines.with_item_at(slots.size, max(due - start, before_start))
+  asked = deadlines.with_item_at(slots.size, max(due - start, missed_deadline))
   prove every at in 0..tail.size { tail[at] != slots.size } by {
     orders.none_outlast_the_end(problem, tail[at + 1..])
   }
