@@ -10,7 +10,7 @@ pub fn check_not_overbooked(jobs: [Job], problem: Problem) {
   if not problem.has_firm() { return }
   deadlines = needed_by(problem)
   missed = first_missed(problem, deadlines) else return
-  needed = problem.all_except([]).filter(task => deadlines[task] <= missed)
+  needed = problem.all_tasks().filter(task => deadlines[task] <= missed)
   promised = problem.tasks.filter(task => task.firm and task.due <= missed)
   fail Refusal.overbooked(
     promised.map(task => jobs[task.job].name).sorted(),

@@ -198,15 +198,18 @@ pub fn Problem.of_tasks(
   Problem { goal, end: tasks.sum(task => task.duration), tasks, predecessors, successors }
 }
 
+// Returns every task's index, in the problem's own order.
+pub fn Problem.all_tasks(self) -> List<Int> { List.filled_by(@tasks.size, task => task) }
+
 // Returns every task's index, sorted by a key.
 pub fn Problem.order_by<K: Ordered>(self, key: fn(Int) -> K) -> List<Int> {
-  List.filled_by(@tasks.size, task => task).sorted_by(key)
+  @all_tasks().sorted_by(key)
 }
 
 // Returns the indexes that aren't in `some_tasks`, in ascending order.
 pub fn Problem.all_except(self, some_tasks: [Int]) -> List<Int> {
   left_out = Set.of(some_tasks)
-  List.filled_by(@tasks.size, task => task).filter(task => not left_out.has(task))
+  @all_tasks().filter(task => not left_out.has(task))
 }
 
 // Returns the problem of just these tasks, which have to follow all their predecessors.

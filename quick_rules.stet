@@ -68,7 +68,7 @@ fn if_never_early(problem: Problem, take order: List<Int>?, method: Method) -> S
 }
 
 fn only_order(problem: Problem) -> Solution? {
-  order = problem.all_except([])
+  order = problem.all_tasks()
   is_chain = order.all(task => task == 0 or problem.is_linked(task - 1, task))
   if is_chain { Solution { order, method: :only_order } } else { none }
 }

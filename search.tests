@@ -47,7 +47,7 @@ fn shuffled(edit rng: random.Rng, lanes: [List<Job>]) -> List<Job> {
 fn searched_cost(jobs: [Job], goal: Goal) -> Int {
   problem = Problem(jobs, goal)
   var budget = Budget(ample)
-  found = branch_and_bound.find_order(problem, problem.all_except([]), edit budget)
+  found = branch_and_bound.find_order(problem, problem.all_tasks(), edit budget)
   expect found.method == :finished_search and problem.allows(found.order)
   problem.cost(found.order)
 }

@@ -10,7 +10,7 @@ test "from a poor start, it finishes with the least cost" (seed: Int, is_count: 
     jobs = random_jobs(edit rng, round % 10, F64(round % 3) * 0.15)
     problem = Problem(jobs, if is_count { :late_jobs } else { :weighted_delay })
     var budget = Budget(10_000_000)
-    found = find_order(problem, problem.all_except([]), edit budget)
+    found = find_order(problem, problem.all_tasks(), edit budget)
     expect found.method == :finished_search and problem.allows(found.order)
     expect problem.cost(found.order) == least_cost(jobs, problem.goal)
   }
@@ -25,7 +25,7 @@ test "a search whose memory is full still finishes with the least cost" (
     jobs = random_jobs(edit rng, 9, F64(round % 3) * 0.15)
     problem = Problem(jobs, if is_count { :late_jobs } else { :weighted_delay })
     var budget = Budget(1_000_000_000)
-    found = find_order(problem, problem.all_except([]), edit budget, most_remembered: round % 4 * 2)
+    found = find_order(problem, problem.all_tasks(), edit budget, most_remembered: round % 4 * 2)
     expect found.method == :finished_search and problem.allows(found.order)
     expect problem.cost(found.order) == least_cost(jobs, problem.goal)
   }
@@ -38,7 +38,7 @@ test "a search that's one step short of finishing isn't called optimal" (
   var rng = random.new(seed), ample = Budget(10_000_000)
   problem =
     Problem(random_jobs(edit rng, 9, 0.15), if is_count { :late_jobs } else { :weighted_delay })
-  start = problem.all_except([])
+  start = problem.all_tasks()
   found = find_order(problem, start, edit ample)
   needed = 10_000_000 - ample.left
   var enough = Budget(needed), short = Budget(needed - 1)

@@ -23,7 +23,7 @@ pub fn cheapest_order(problem: Problem, edit budget: Budget) -> List<Int>? {
 
   by_due = problem.order_by(task => (problem.tasks[task].due, problem.tasks[task].duration))
   sorted = problem.only(by_due)
-  whole = part_of(sorted, sorted.all_except([]), 0) else return by_due
+  whole = part_of(sorted, sorted.all_tasks(), 0) else return by_due
   answers = try solve_parts(sorted, whole, most_table_bytes / bytes_per_part, edit budget)
   assemble(sorted, whole, answers).map(task => by_due[task])
 }

@@ -6,7 +6,7 @@ test "with little room, it either gives up or finds the least cost" (seed: Int) 
   var rng = random.new(seed)
   jobs = random_jobs(edit rng, 9).map(j => Job { ..j, weight: 1 })
   problem = Problem(jobs.sorted_by(j => (j.due, j.duration)), :weighted_delay)
-  whole = part_of(problem, problem.all_except([]), 0) else panic("there are jobs")
+  whole = part_of(problem, problem.all_tasks(), 0) else panic("there are jobs")
   least = least_cost(jobs, :weighted_delay)
   for most_parts in 1..=200 {
     var budget = Budget(Int.max_value())

@@ -22,7 +22,7 @@ pub fn find(problem: Problem) -> Ends? {
     }
   }
 
-  all = List.filled_by(problem.tasks.size, task => task)
+  all = problem.all_tasks()
   from = count_first(problem)
   to = max(all.size - count_last(problem), from)
   if from == 0 and to == all.size { return none }

@@ -9,7 +9,7 @@ pub fn is_denser(a_weight: Int, a_duration: Int, b_weight: Int, b_duration: Int)
 
 // Returns the order with the least weighted sum of finish times (Smith 1956).
 pub fn densest_first(problem: Problem) -> List<Int> {
-  var order = List.filled_by(problem.tasks.size, task => task)
+  var order = problem.all_tasks()
   order.sort_with((i, j) => {
     a = problem.tasks[i]
     b = problem.tasks[j]

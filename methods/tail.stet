@@ -26,7 +26,7 @@ pub fn Tail.new(problem: Problem) -> Tail {
     start: problem.end,
     last_first: [],
     is_placed: List.filled(problem.tasks.size, false),
-    released: none_waiting(waited_for_by),
+    released: none_waiting(problem, waited_for_by),
     waited_for_by,
   }
 }

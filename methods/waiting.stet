@@ -8,14 +8,14 @@ pub fn count_waiting(problem: Problem) -> List<Int> {
   problem.successors.map(later => later.size)
 }
 
-pub fn none_waiting(waited_for_by: [Int]) -> List<Int> {
+pub fn none_waiting(problem: Problem, waited_for_by: [Int]) -> List<Int> {
+  proved require waited_for_by.size == problem.tasks.size
   claim every task in result { is_free(waited_for_by, task) }
   claim every task in 0..waited_for_by.size {
     if is_free(waited_for_by, task) { result.has(task) }
   }
 
-  all = List.filled_by(waited_for_by.size, task => task)
-  all.filter(task => waited_for_by[task] == 0)
+  problem.all_tasks().filter(task => waited_for_by[task] == 0)
 }
 
 // Stops counting `last` as waiting, and releases each task that only it still waited for.
