@@ -1,6 +1,7 @@
 // A list of jobs that has been checked, in the form that the methods work on.
 import graph
 import ./input { Goal, Job, Refusal, delay_at, has_valid_names, has_valid_numbers, is_well_formed }
+import ./names { positions_by_name, positions_of }
 import ./orders
 
 // The deadline of a task that may finish at any time.
@@ -109,31 +110,8 @@ fn find_predecessors(jobs: [Job]) -> List<List<Int>> {
     }
   }
 
-  var positions = Map<Text, Int>()
-  for at, job in jobs {
-    invariant every name, known in positions { 0 <= known < at and jobs[known].name == name }
-
-    if positions.has(job.name) { fail Refusal.duplicate_name(job.name) }
-    positions[job.name] = at
-  }
-
+  positions = positions_by_name(jobs, job => job.name)
   jobs.map(job => positions_of(job.after, positions))
-}
-
-// Returns the positions of the jobs with these names, in ascending order and with no repeats.
-pub fn positions_of(names: [Text], positions: Map<Text, Int>) -> List<Int> {
-  claim succeeds == every name in names { positions.has(name) }
-  claim if fails { fails :unknown_predecessor(_) }
-  claim if succeeds {
-    (every name in names { result.has(positions[name]) }) and every at in result {
-      any name in names { positions[name] == at }
-    }
-  }
-
-  var found = names.map(name => positions.get(name) else fail Refusal.unknown_predecessor(name))
-  found.sort()
-  found.dedup()
-  found
 }
 
 // Makes a problem of the tasks in `order`, which has to list each one after all its predecessors.

@@ -3,9 +3,10 @@ part proofs/promising
 
 import ./input { Goal, Job, Refusal }
 import ./methods/backward
+import ./names { positions_by_name, positions_of }
 import ./orders
 import ./plan { Slot, is_schedule }
-import ./problem { Problem, Task, links_go_back, no_deadline, positions_of }
+import ./problem { Problem, Task, links_go_back, no_deadline }
 import ./proofs/finish_times { finish_is_sum }
 import ./safety {
   Order, are_known, can_finish_by, end_of, fits, is_in_time, is_safe, is_valid_job,
@@ -101,15 +102,13 @@ fn with_new_job(slots: [Slot], start: ProofOnly<Int>, duration: Int, after: [Tex
     fails :unknown_predecessor(_)
   }
 
-  var positions = Map<Text, Int>(), predecessors = List<List<Int>>()
+  positions = positions_by_name(slots, slot => slot.job.name)
+  var predecessors = List<List<Int>>()
   for at, slot in slots {
     invariant predecessors.size == at and links_go_back(predecessors)
-    invariant every name, known in positions { 0 <= known < at and slots[known].job.name == name }
-    invariant every known in 0..at { positions.get(slots[known].job.name) == known }
     invariant has_links_of(predecessors, slots, after)
 
     predecessors.push(positions_of(slot.job.after, positions))
-    positions[slot.job.name] = at
   }
 
   predecessors.push(positions_of(after, positions))

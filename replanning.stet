@@ -1,5 +1,6 @@
 // Works out which jobs are left to plan, once some are finished or released.
 import ./input { Job, Refusal }
+import ./names { positions_by_name }
 import ./plan { Slot, has_unique_names }
 import ./safety { are_known }
 
@@ -10,7 +11,7 @@ pub fn jobs_left(slots: [Slot], done: [Text], release: [Text]) -> List<Job> {
   claim if fails { fails :unknown_job(_) | :out_of_order(_) }
   claim if succeeds { are_jobs_left(slots, result, done, release) }
 
-  positions = positions_by_name(slots)
+  positions = positions_by_name(slots, slot => slot.job.name)
   check_known(done, positions)
   check_known(release, positions)
 
@@ -41,22 +42,6 @@ pub fn jobs_left(slots: [Slot], done: [Text], release: [Text]) -> List<Job> {
   }
 
   left
-}
-
-fn positions_by_name(slots: [Slot]) -> Map<Text, Int> {
-  proved require has_unique_names(slots)
-  claim every name, at in result { 0 <= at < slots.size and slots[at].job.name == name }
-  claim every at, slot in slots { result.get(slot.job.name) == at }
-
-  var positions = Map<Text, Int>()
-  for at, slot in slots {
-    invariant every name, known in positions { 0 <= known < at and slots[known].job.name == name }
-    invariant every known in 0..at { positions.get(slots[known].job.name) == known }
-
-    positions[slot.job.name] = at
-  }
-
-  positions
 }
 
 fn check_known(names: [Text], positions: Map<Text, Int>) {
