@@ -2,9 +2,8 @@ import random
 import ./deadlines { solve }
 import ./input { Goal, Job }
 import ./search
-import /tests/model {
-  after_setup, before_shipping, hundred_due_together, job, least_cost, shaped_jobs,
-}
+import /tests/lists { after_setup, before_shipping, hundred_due_together, job, shaped_jobs }
+import /tests/model { least_cost }
 
 test "one due time that the budget can't pay for is searched with the whole budget" {
   unit = each(1, 1_000_000_000)

@@ -1,7 +1,8 @@
 // Lists of 30 to 100 jobs that are called optimal, in shapes whose least cost can still be known.
 import random
 import ./deadlines { Goal, Job, Method, solve }
-import /tests/model { job, least_cost, least_cost_in_lanes, with_promises }
+import /tests/lists { job, with_promises }
+import /tests/model { least_cost, least_cost_in_lanes }
 
 // Some of these lists need more than the default budget.
 const ample = 1_000_000_000

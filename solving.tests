@@ -1,5 +1,5 @@
 import random
-import /tests/model { job, random_jobs, with_promises }
+import /tests/lists { job, random_jobs, with_promises }
 
 test "a later start is the same as earlier due times, also for promises" (seed: Int, goal: Goal) {
   var rng = random.new(seed)

@@ -1,5 +1,6 @@
 import random
-import /tests/model { job, least_cost, random_jobs }
+import /tests/lists { job, random_jobs }
+import /tests/model { least_cost }
 import ../input { Goal, Job }
 
 fn bound_for(jobs: [Job], goal: Goal) -> Int {

@@ -1,6 +1,7 @@
 import random
 import ../firm
-import /tests/model { least_cost, random_jobs, with_promises }
+import /tests/lists { random_jobs, with_promises }
+import /tests/model { least_cost }
 
 // Through `solve`, the local search has usually found the best order already, and would hide a
 // choice that was wrongly skipped. So this starts from the jobs' own order.

@@ -1,6 +1,7 @@
 import random
 import ../input { Job }
-import /tests/model { least_cost, random_jobs }
+import /tests/lists { random_jobs }
+import /tests/model { least_cost }
 
 test "with little room, it either gives up or finds the least cost" (seed: Int) {
   var rng = random.new(seed)

@@ -1,4 +1,5 @@
-import /tests/model { job, least_cost, random_jobs, with_promises }
+import /tests/lists { job, random_jobs, with_promises }
+import /tests/model { least_cost }
 import ./due_order
 
 test "moves keep the precedence, the times and the cost true" (seed: Int, is_count: Bool) {

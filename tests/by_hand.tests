@@ -1,10 +1,8 @@
 // A plan for late jobs costs no more than the order by hand, whatever the budget.
 import deadlines { Job, default_budget, solve }
 import random
-import ./model {
-  after_setup, before_shipping, cost_as_listed, counted_from, job, random_jobs, with_firm,
-  with_promises,
-}
+import ./lists { after_setup, before_shipping, job, random_jobs, with_firm, with_promises }
+import ./model { cost_as_listed, counted_from }
 
 // There's more work than fits, and at best 3 jobs in 10 are late.
 fn like_pairs(count: Int) -> List<Job> {

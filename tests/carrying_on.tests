@@ -1,7 +1,8 @@
 // Planning again keeps the order, unless there's a reason to change it.
 import deadlines { Goal, Job, Plan, solve }
 import random
-import ./model { cost_as_listed, counted_from, job, random_jobs, unfinished, with_promises }
+import ./lists { job, random_jobs, with_promises }
+import ./model { cost_as_listed, counted_from, unfinished }
 
 // Solves a list of just the first job, and then adds the others.
 fn queue_of(jobs: [Job], goal: Goal) -> Plan {

@@ -1,7 +1,8 @@
 // Weighted delay for jobs that are all due at one time.
 import deadlines { Job, solve }
 import random
-import ./model { hundred_due_together, job, least_cost, random_jobs }
+import ./lists { hundred_due_together, job, random_jobs }
+import ./model { least_cost }
 
 fn due_together(edit rng: random.Rng, count: Int) -> List<Job> {
   jobs = random_jobs(edit rng, count)

@@ -1,7 +1,8 @@
 // Numbers near the ends of Int are either refused or solved exactly, and never overflow.
 import deadlines { Goal, Job, solve }
 import random
-import ./model { can_keep_firm, counted_from, least_cost, random_jobs }
+import ./lists { random_jobs }
+import ./model { can_keep_firm, counted_from, least_cost }
 
 // Scales the times and the weights so that their products come close to the limit.
 fn scaled(jobs: [Job], time_bits: Int, weight_bits: Int) -> List<Job> {

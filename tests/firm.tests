@@ -1,10 +1,11 @@
 // Each goal is minimized over just the orders that have every firm job on time.
 import deadlines { Goal, Job, solve }
 import random
-import ./model {
-  after_setup, before_shipping, hundred_jobs, job, least_cost, print_shop, random_jobs, shaped_jobs,
-  with_firm, with_promises,
+import ./lists {
+  after_setup, before_shipping, hundred_jobs, job, print_shop, random_jobs, shaped_jobs, with_firm,
+  with_promises,
 }
+import ./model { least_cost }
 
 fn hundred_loose() -> List<Job> { hundred_jobs(i => 1000 + 53 * i % 2000, _ => 1) }
 

@@ -1,9 +1,10 @@
 // Jobs that have to be first or last don't hide the shape of the rest.
 import deadlines { Goal, Job, solve }
 import random
-import ./model {
-  after_setup, before_shipping, hundred_due_together, hundred_jobs, job, least_cost, random_jobs,
+import ./lists {
+  after_setup, before_shipping, hundred_due_together, hundred_jobs, job, random_jobs,
 }
+import ./model { least_cost }
 
 fn hundred_of_one_weight() -> List<Job> { hundred_jobs(i => 1000 + 53 * i % 2000, _ => 1) }
 

@@ -1,7 +1,8 @@
 // A job that can't be late, since others wait for it, doesn't hide series-parallel precedence.
 import deadlines { Job, default_budget, solve }
 import random
-import ./model { after_setup, job, least_cost, link_in_series_and_parallel, random_jobs }
+import ./lists { after_setup, job, link_in_series_and_parallel, random_jobs }
+import ./model { least_cost }
 
 // Every job is overdue but the first, which is due 30 before the work ends.
 fn overdue_pairs(count: Int) -> List<Job> {

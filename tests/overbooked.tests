@@ -1,7 +1,8 @@
 // A list is refused if its firm jobs can't all be on time.
 import deadlines { Goal, Job, Refusal, solve }
 import random
-import ./model { can_keep_firm, job, overbooking, print_shop, random_jobs, with_firm }
+import ./lists { job, print_shop, random_jobs, with_firm }
+import ./model { can_keep_firm, overbooking }
 
 test "the earliest firm due time that can't be met is the one that's reported" {
   goal = each(Goal.all)

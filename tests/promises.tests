@@ -1,6 +1,7 @@
 import deadlines { Goal, Job, Plan, solve }
 import random
-import ./model { earliest_safe_finish, job, random_jobs }
+import ./lists { job, random_jobs }
+import ./model { earliest_safe_finish }
 
 fn on_time(plan: Plan) -> List<Text> {
   plan.slots.filter(slot => slot.finish <= slot.job.due).map(slot => slot.job.name)

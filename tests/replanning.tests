@@ -1,10 +1,8 @@
 // Planning again as the day goes on.
 import deadlines { Goal, Job, Plan, solve }
 import random
-import ./model {
-  counted_from, job, least_cost, overbooking, print_shop, random_jobs, unfinished, with_firm,
-  with_promises,
-}
+import ./lists { job, print_shop, random_jobs, with_firm, with_promises }
+import ./model { counted_from, least_cost, overbooking, unfinished }
 
 fn morning() -> Plan {
   solve(with_firm(print_shop(), ["banner", "menus"]), :weighted_delay)

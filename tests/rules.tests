@@ -1,7 +1,8 @@
 // Each exact rule is chosen for its shape, and gives the least cost there.
 import deadlines { Goal, Job, Method, solve }
 import random
-import ./model { job, least_cost, link_in_series_and_parallel, random_jobs }
+import ./lists { job, link_in_series_and_parallel, random_jobs }
+import ./model { least_cost }
 
 const rounds = 20
 

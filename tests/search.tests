@@ -1,7 +1,8 @@
 // The whole solver, on problems of any shape and with any budget.
 import deadlines { Goal, Job, Plan, solve }
 import random
-import ./model { job, least_cost, random_jobs }
+import ./lists { job, random_jobs }
+import ./model { least_cost }
 
 test "a small problem of any shape is solved exactly" (seed: Int, goal: Goal) {
   var rng = random.new(seed)

@@ -1,6 +1,6 @@
 // Answers that follow from the rules, but that a caller might not expect.
 import deadlines { Job, solve }
-import ./model { job, with_firm }
+import ./lists { job, with_firm }
 
 test "releasing one of the jobs that are named can be enough, and keeps more promises" {
   names = List.filled_by(10, at => "j{at}")
