@@ -3,6 +3,7 @@
 import deadlines { Goal, Job, Steps, solve }
 import io
 import random
+import /tests/numbered { numbered, scattered }
 
 const most_extra_bytes = 500_000_000
 
@@ -21,8 +22,8 @@ fn check(label: Str, jobs: [Job], goal: Goal, budget: Steps, baseline: Int) {
 
 fn main() {
   // The decomposition keeps finding new parts of this list.
-  one_weight = List.filled_by(1000, at => at + 1).map(i => {
-    Job { name: "job {i}", duration: 37 * i % 100 + 1, due: 20_000 + 413 * i % 10_000 }
+  one_weight = numbered(1000, i => {
+    Job { name: "j{i}", duration: scattered(i), due: 20_000 + 413 * i % 10_000 }
   })
 
   // The search keeps finding new sets of this one, and each has a bit for every job.

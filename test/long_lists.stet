@@ -1,20 +1,9 @@
 // Checks the answers for lists that take too long without an optimized build.
 import deadlines { Goal, Job, Plan, Refusal, Steps, default_budget, solve }
-
-fn numbered(count: Int, job: fn(Int) -> Job) -> List<Job> {
-  List.filled_by(count, at => job(at + 1))
-}
-
-fn scattered(i: Int) -> Int { 37 * i % 100 + 1 }
-
-// Each even job waits for the one before it.
-fn paired(i: Int) -> List<Text> {
-  if i % 2 == 0 { ["job {i - 1}"] } else { [] }
-}
+import /tests/numbered { like_pairs, numbered, paired, scattered }
 
 fn check_like_pairs() {
-  jobs = numbered(20_000, i => Job { name: "job {i}", duration: 10, due: 7 * i, after: paired(i) })
-  late = solve(jobs, :late_jobs).cost
+  late = solve(like_pairs(20_000), :late_jobs).cost
   if late > 6001 {
     panic("like pairs have {late} jobs late, which is more than by hand")
   }
@@ -40,10 +29,10 @@ fn check_as_quick(label: Str, cost: Int, plan_with: fn(Steps) -> Plan fails Refu
 
 fn check_easy_late_jobs() {
   jobs = numbered(10_000, i => Job {
-    name: "job {i}",
+    name: "j{i}",
     duration: 10,
     due: if i == 1 or i == 10_000 { 0 } else { 10 * i },
-    after: if i == 2 { ["job 1"] } else { [] },
+    after: if i == 2 { ["j1"] } else { [] },
   })
 
   check_as_quick("two overdue", 2, budget => solve(jobs, :late_jobs, budget))
@@ -57,7 +46,7 @@ fn check_easy_late_jobs() {
 
 fn check_easy_common_due() {
   var jobs = numbered(600, i => {
-    Job { name: "job {i}", duration: 10 * scattered(i), due: 300_000, weight: i % 7 + 1 }
+    Job { name: "j{i}", duration: 10 * scattered(i), due: 300_000, weight: i % 7 + 1 }
   })
 
   jobs.push(Job { name: "long", duration: 300_000, due: 300_000 })
@@ -80,11 +69,11 @@ fn check_never_costlier(label: Str, jobs: [Job], goal: Goal) {
 
 fn check_hard_lists() {
   together = numbered(200, i => {
-    Job { name: "job {i}", duration: scattered(i), due: 5000, weight: i % 7 + 1 }
+    Job { name: "j{i}", duration: scattered(i), due: 5000, weight: i % 7 + 1 }
   })
 
   one_weight = numbered(200, i => {
-    Job { name: "job {i}", duration: scattered(i), due: 4000 + 413 * i % 2000 }
+    Job { name: "j{i}", duration: scattered(i), due: 4000 + 413 * i % 2000 }
   })
 
   check_larger_budget_pays("one due time", together, 323_645)
@@ -95,7 +84,7 @@ fn check_hard_lists() {
 fn check_searched_lists() {
   setup = Job { name: "setup", duration: 5, due: 0 }
   jobs = [setup] + numbered(2000, i => Job {
-    name: "job {i}",
+    name: "j{i}",
     duration: scattered(i),
     due: if i % 10 == 0 { 40 * i } else { 413 * i % 70_000 },
     weight: i % 7 + 1,

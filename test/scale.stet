@@ -2,6 +2,7 @@
 // stacks that get too deep. An argument sets how many jobs there are.
 import deadlines { Goal, Job, Method, Slot, Steps, default_budget }
 import random
+import /tests/numbered { numbered, paired, scattered }
 
 type Links = unlinked | chain | comb | tree | fan_in | tangle
 
@@ -52,7 +53,7 @@ fn between_fixed_jobs(work: [Job]) -> List<Job> {
 }
 
 // Makes every tenth job firm, with time for the jobs that are listed before it.
-fn with_promises(loose: [Job]) -> List<Job> {
+fn every_tenth_firm(loose: [Job]) -> List<Job> {
   var jobs = copy loose, now = 0
   for at, edit job in jobs {
     now += job.duration
@@ -63,12 +64,12 @@ fn with_promises(loose: [Job]) -> List<Job> {
 }
 
 fn promised_pairs(count: Int) -> List<Job> {
-  List.filled_by(count, at => at + 1).map(i => Job {
-    name: "job {i}",
-    duration: 37 * i % 100 + 1,
+  numbered(count, i => Job {
+    name: "j{i}",
+    duration: scattered(i),
     due: if i % 10 == 0 { 20 * i } else { 10 * i },
     weight: if i % 10 == 0 { 1 } else { i % 7 + 1 },
-    after: if i % 2 == 0 { ["job {i - 1}"] } else { [] },
+    after: paired(i),
     firm: i % 10 == 0,
   })
 }
@@ -180,8 +181,14 @@ fn main() {
     run_day("firm pairs", pairs, :weighted_delay, budget, :unfinished_search)
   }
 
-  run_day("firm unlinked", with_promises(unlinked), :late_jobs, 0, :moore_hodgson)
-  run_day("firm fixed ends", with_promises(fixed), :late_jobs, 0, :moore_hodgson)
-  run_day("firm tangle", with_promises(tangle), :worst_lateness, 0, :earliest_due_first)
-  run_day("firm tangle", with_promises(tangle), :weighted_delay, default_budget, :unfinished_search)
+  run_day("firm unlinked", every_tenth_firm(unlinked), :late_jobs, 0, :moore_hodgson)
+  run_day("firm fixed ends", every_tenth_firm(fixed), :late_jobs, 0, :moore_hodgson)
+  run_day("firm tangle", every_tenth_firm(tangle), :worst_lateness, 0, :earliest_due_first)
+  run_day(
+    "firm tangle",
+    every_tenth_firm(tangle),
+    :weighted_delay,
+    default_budget,
+    :unfinished_search,
+  )
 }

@@ -3,15 +3,9 @@ import deadlines { Job, default_budget, solve }
 import random
 import ./lists { after_setup, before_shipping, job, random_jobs, with_firm, with_promises }
 import ./model { cost_as_listed, counted_from }
+import ./numbered { like_pairs }
 
-// There's more work than fits, and at best 3 jobs in 10 are late.
-fn like_pairs(count: Int) -> List<Job> {
-  List.filled_by(count, at => at + 1).map(i => {
-    job("j{i}", 10, 7 * i, after: if i % 2 == 0 { ["j{i - 1}"] } else { [] })
-  })
-}
-
-fn behind_proofs() -> List<Job> {
+fn books_after_proofs() -> List<Job> {
   [
     job("proofs", 10, 5),
     job("books", 10, 20, after: ["proofs"]),
@@ -37,12 +31,12 @@ test "the search still finds a better order than by hand" {
 }
 
 test "a job that's late anyway is put off, with the one that waits for it" {
-  expect solve(behind_proofs(), :late_jobs, budget: 0).cost == 2
+  expect solve(books_after_proofs(), :late_jobs, budget: 0).cost == 2
 }
 
 test "a firm job isn't put off, and nor is what it waits for" {
   budget = each(0, 100, default_budget, Int.max_value())
-  plan = solve(with_firm(behind_proofs(), ["books"]), :late_jobs, budget)
+  plan = solve(with_firm(books_after_proofs(), ["books"]), :late_jobs, budget)
   expect plan.order()[..2] == ["proofs", "books"]
   expect budget < default_budget or (plan.cost == 3 and plan.is_optimal())
 }

@@ -3,6 +3,7 @@ import deadlines { Goal, Job, Plan, solve }
 import random
 import ./lists { job, random_jobs, with_promises }
 import ./model { cost_as_listed, counted_from, unfinished }
+import ./numbered { numbered }
 
 // Solves a list of just the first job, and then adds the others.
 fn queue_of(jobs: [Job], goal: Goal) -> Plan {
@@ -16,7 +17,7 @@ fn cards_and_menus(goal: Goal) -> Plan {
   queue_of([job("cards", 10, 100), job("menus", 10, 50)], goal)
 }
 
-fn behind_proofs(goal: Goal) -> Plan {
+fn late_proofs_first(goal: Goal) -> Plan {
   queue_of([job("proofs", 30, 10), job("cards", 10, 100), job("labels", 10, 60)], goal)
 }
 
@@ -49,23 +50,23 @@ test "for worst lateness, being earlier is a gain" {
 
 test "an order with a late job is kept for every goal" {
   (goal, cost) = each((Goal.late_jobs, 1), (Goal.worst_lateness, 20), (Goal.weighted_delay, 20))
-  var plan = behind_proofs(goal)
+  var plan = late_proofs_first(goal)
   plan.replan(0)
   expect plan.order() == ["proofs", "cards", "labels"] and plan.cost == cost and plan.is_optimal()
 }
 
 test "only the unfinished jobs count" {
-  var kept = behind_proofs(each(Goal.late_jobs, Goal.weighted_delay))
+  var kept = late_proofs_first(each(Goal.late_jobs, Goal.weighted_delay))
   kept.replan(30, done: ["proofs"])
   expect times(kept) == [("cards", 30, 40), ("labels", 40, 50)] and kept.cost == 0
 
-  var changed = behind_proofs(:worst_lateness)
+  var changed = late_proofs_first(:worst_lateness)
   changed.replan(30, done: ["proofs"])
   expect changed.order() == ["labels", "cards"] and changed.cost == -20
 }
 
 test "the others close up around a finished job" {
-  var kept = behind_proofs(:late_jobs), changed = behind_proofs(:late_jobs)
+  var kept = late_proofs_first(:late_jobs), changed = late_proofs_first(:late_jobs)
   kept.replan(10, done: ["cards"])
   expect times(kept) == [("proofs", 10, 40), ("labels", 40, 50)] and kept.cost == 1
   expect kept.promise(5) == 15
@@ -75,7 +76,7 @@ test "the others close up around a finished job" {
 }
 
 test "a budget of 0 doesn't lose what an earlier search found" {
-  jobs = List.filled_by(100, at => at + 1).map(i => {
+  jobs = numbered(100, i => {
     after: List<Text> = if i % 3 == 0 { ["j{i - 1}"] } else { [] }
     job("j{i}", 41 * i % 56 + 5, 20 + 413 * i % 2600, i % 7 + 1, after)
   })

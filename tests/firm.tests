@@ -2,12 +2,10 @@
 import deadlines { Goal, Job, solve }
 import random
 import ./lists {
-  after_setup, before_shipping, hundred_jobs, job, print_shop, random_jobs, shaped_jobs, with_firm,
-  with_promises,
+  after_setup, before_shipping, hundred_jobs, hundred_of_one_weight, job, print_shop, random_jobs,
+  shaped_jobs, warm_up, with_firm, with_promises,
 }
 import ./model { least_cost }
-
-fn hundred_loose() -> List<Job> { hundred_jobs(i => 1000 + 53 * i % 2000, _ => 1) }
 
 fn every_fifth_firm(jobs: [Job]) -> List<Job> {
   with_firm(jobs, List.filled_by(20, at => "j{5 * (at + 1)}"))
@@ -24,9 +22,9 @@ test "a firm job counts in the worst lateness like any other" {
 }
 
 test "worst lateness needs no budget for 100 jobs with 20 firm" {
-  plan = solve(every_fifth_firm(hundred_loose()), :worst_lateness, budget: 0)
+  plan = solve(every_fifth_firm(hundred_of_one_weight()), :worst_lateness, budget: 0)
   expect plan.cost == 2090 and plan.method == :earliest_due_first
-  expect solve(hundred_loose(), :worst_lateness, budget: 0).cost == 2075
+  expect solve(hundred_of_one_weight(), :worst_lateness, budget: 0).cost == 2075
 }
 
 test "worst lateness is exact whatever is firm" (seed: Int) {
@@ -47,13 +45,13 @@ test "several jobs are given up to make room for a firm one" {
 }
 
 test "late jobs need no budget for 100 jobs with 20 firm, even after a warm-up" {
-  jobs = every_fifth_firm(hundred_loose())
-  for list in [jobs, after_setup(job("warm-up", 15, 1_000_000), jobs)] {
+  jobs = every_fifth_firm(hundred_of_one_weight())
+  for list in [jobs, after_setup(warm_up(), jobs)] {
     plan = solve(list, :late_jobs, budget: 0)
     expect plan.cost == 25 and plan.method == :moore_hodgson
   }
 
-  expect solve(hundred_loose(), :late_jobs, budget: 0).cost == 24
+  expect solve(hundred_of_one_weight(), :late_jobs, budget: 0).cost == 24
 }
 
 test "100 jobs of one duration with 20 firm are assigned" {

@@ -2,13 +2,10 @@
 import deadlines { Goal, Job, solve }
 import random
 import ./lists {
-  after_setup, before_shipping, hundred_due_together, hundred_jobs, job, random_jobs,
+  after_setup, before_shipping, hundred_due_together, hundred_of_one_weight, job, random_jobs,
+  warm_up,
 }
 import ./model { least_cost }
-
-fn hundred_of_one_weight() -> List<Job> { hundred_jobs(i => 1000 + 53 * i % 2000, _ => 1) }
-
-fn warm_up() -> Job { job("warm-up", 15, 1_000_000) }
 
 test "a warm-up doesn't hide one due time" {
   plan = solve(after_setup(warm_up(), hundred_due_together()), :weighted_delay)

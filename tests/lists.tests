@@ -1,6 +1,7 @@
 // Lists of jobs to try the package on. The answers to compare it with are in model.tests.
 import deadlines { Job }
 import random
+import ./numbered { numbered, scattered }
 
 pub fn job(name: Str, duration: Int, due: Int, weight: Int = 1, after: [Text] = []) -> Job {
   Job { name, duration, due, weight, after }
@@ -57,12 +58,15 @@ pub fn link_in_series_and_parallel(edit rng: random.Rng, edit jobs: [Job]) {
   }
 }
 
-// The durations are 1 to 100, in a scattered order.
 pub fn hundred_jobs(due: fn(Int) -> Int, weight: fn(Int) -> Int) -> List<Job> {
-  List.filled_by(100, at => at + 1).map(i => job("j{i}", 37 * i % 100 + 1, due(i), weight(i)))
+  numbered(100, i => job("j{i}", scattered(i), due(i), weight(i)))
 }
 
 pub fn hundred_due_together() -> List<Job> { hundred_jobs(_ => 2500, i => i % 7 + 1) }
+
+pub fn hundred_of_one_weight() -> List<Job> { hundred_jobs(i => 1000 + 53 * i % 2000, _ => 1) }
+
+pub fn warm_up() -> Job { job("warm-up", 15, 1_000_000) }
 
 pub fn print_shop() -> List<Job> {
   [

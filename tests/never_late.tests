@@ -3,13 +3,11 @@ import deadlines { Job, default_budget, solve }
 import random
 import ./lists { after_setup, job, link_in_series_and_parallel, random_jobs }
 import ./model { least_cost }
+import ./numbered { numbered, paired, scattered }
 
 // Every job is overdue but the first, which is due 30 before the work ends.
 fn overdue_pairs(count: Int) -> List<Job> {
-  var jobs = List.filled_by(count, at => at + 1).map(i => {
-    job("j{i}", 37 * i % 100 + 1, 0, i % 7 + 1, if i % 2 == 0 { ["j{i - 1}"] } else { [] })
-  })
-
+  var jobs = numbered(count, i => job("j{i}", scattered(i), 0, i % 7 + 1, paired(i)))
   jobs[0] = Job { ..jobs[0], due: jobs.sum(j => j.duration) - 30, weight: 1 }
   jobs
 }
