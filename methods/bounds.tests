@@ -1,5 +1,5 @@
 import random
-import /tests/lists { job, random_jobs }
+import /tests/lists { SummedGoal, job, random_jobs }
 import /tests/model { least_cost }
 import ../input { Goal, Job }
 
@@ -10,9 +10,8 @@ fn bound_for(jobs: [Job], goal: Goal) -> Int {
   bounds.least_cost(problem, BitSet.new().complement(jobs.size))
 }
 
-test "a bound never exceeds the least cost" (seed: Int, is_count: Bool) {
+test "a bound never exceeds the least cost" (seed: Int, goal: SummedGoal) {
   var rng = random.new(seed)
-  goal: Goal = if is_count { :late_jobs } else { :weighted_delay }
   for round in 0..20 {
     jobs = random_jobs(edit rng, round % 8, 0.1)
     expect bound_for(jobs, goal) <= least_cost(jobs, goal)

@@ -1,11 +1,11 @@
-import /tests/lists { job, random_jobs, with_promises }
+import /tests/lists { SummedGoal, job, random_jobs, with_promises }
 import /tests/model { least_cost }
 import ./due_order
 
-test "moves keep the precedence, the times and the cost true" (seed: Int, is_count: Bool) {
+test "moves keep the precedence, the times and the cost true" (seed: Int, goal: SummedGoal) {
   var rng = random.new(seed), budget = Budget(1_000_000)
   jobs = random_jobs(edit rng, 20, 0.15)
-  problem = Problem(jobs, if is_count { :late_jobs } else { :weighted_delay })
+  problem = Problem(jobs, goal)
   var line = Line(problem, problem.all_tasks())
   for _ in 0..30 {
     line.shake(problem, 20, edit rng, edit budget)
@@ -15,11 +15,10 @@ test "moves keep the precedence, the times and the cost true" (seed: Int, is_cou
   }
 }
 
-test "no move makes a firm job late" (seed: Int, is_count: Bool) {
+test "no move makes a firm job late" (seed: Int, goal: SummedGoal) {
   var rng = random.new(seed), budget = Budget(1_000_000)
   loose = random_jobs(edit rng, 20, 0.1)
-  problem =
-    Problem(with_promises(edit rng, loose), if is_count { :late_jobs } else { :weighted_delay })
+  problem = Problem(with_promises(edit rng, loose), goal)
   var line = Line(problem, due_order.keeping_firm(problem))
   for _ in 0..100 {
     line.shake(problem, 20, edit rng, edit budget)

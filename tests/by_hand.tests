@@ -1,7 +1,7 @@
 // A plan for late jobs costs no more than the order by hand, whatever the budget.
 import deadlines { Job, default_budget, solve }
 import random
-import ./lists { after_setup, before_shipping, job, random_jobs, with_firm, with_promises }
+import ./lists { after_setup, job, random_jobs, with_firm, with_promises, with_some_ends }
 import ./model { cost_as_listed, counted_from }
 import ./numbered { like_pairs }
 
@@ -61,15 +61,8 @@ fn late_by_hand(jobs: [Job]) -> Int? {
 // searched.
 fn crowded_jobs(edit rng: random.Rng) -> List<Job> {
   count = rng.between(3, 30)
-  var jobs = random_jobs(edit rng, count, F64(rng.between(1, 3)) / F64(count))
-  if rng.chance(0.3) {
-    jobs = after_setup(job("setup", rng.below(5), rng.below(20)), jobs)
-  }
-
-  if rng.chance(0.5) {
-    jobs = before_shipping(jobs, job("ship", rng.below(5), rng.below(60)))
-  }
-
+  rest = random_jobs(edit rng, count, F64(rng.between(1, 3)) / F64(count))
+  jobs = with_some_ends(edit rng, rest, setup_chance: 0.3, ship_chance: 0.5, longest: 4)
   if rng.chance(0.3) { with_promises(edit rng, jobs) } else { jobs }
 }
 

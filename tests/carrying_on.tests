@@ -1,6 +1,7 @@
 // Planning again keeps the order, unless there's a reason to change it.
 import deadlines { Goal, Job, Plan, solve }
 import random
+import ./days { Report, promised_job, random_report }
 import ./lists { job, random_jobs, with_promises }
 import ./model { cost_as_listed, counted_from, unfinished }
 import ./numbered { numbered }
@@ -139,14 +140,8 @@ test "each plan of a day carries on or is the fresh one, whatever the budget" (
   loose = random_jobs(edit rng, rng.between(0, 14), 0.1)
   var plan = solve(with_promises(edit rng, loose), goal, 5000)
   for round in 0..10 {
-    now = plan.start + rng.below(8)
+    Report { now, done, release } = random_report(edit rng, plan, jobs_of(plan), done_chance: 0.15)
     budget = rng.below(3) * 1000
-    release = rng.sample(plan.order(), min(rng.below(2), plan.slots.size))
-    var done = List<Text>()
-    for j in jobs_of(plan) {
-      if rng.chance(0.15) and j.after.all(name => done.has(name)) { done.push(j.name) }
-    }
-
     left = unfinished(jobs_of(plan), done, release)
     fresh = solve(counted_from(now, left), goal, budget) catch :overbooked(_, _) {
       before = copy plan
@@ -164,9 +159,7 @@ test "each plan of a day carries on or is the fresh one, whatever the budget" (
       expect counted_from(now, jobs_of(plan)) == jobs_of(fresh)
     }
 
-    duration = rng.below(8)
-    due = plan.promise(duration) + rng.below(20)
-    plan.add(Job { name: "new {round}", duration, due, firm: rng.chance(0.3) })
+    plan.add(promised_job(edit rng, plan, "new {round}", firm_chance: 0.3))
   }
 }
 

@@ -33,24 +33,27 @@ test "the largest numbers that are accepted get the least cost" (seed: Int, goal
   }
 }
 
+data Numbers { duration: Int, due: Int, weight: Int, is_linked: Bool }
+
+// A negative duration or weight would only be refused, so those lose their sign bits.
+fn jobs_with(numbers: [Numbers], firm: [Bool]) -> List<Job> {
+  List.filled_by(numbers.size, at => Job {
+    name: "j{at}",
+    duration: numbers[at].duration & Int.max_value(),
+    due: numbers[at].due,
+    weight: numbers[at].weight & Int.max_value(),
+    after: if numbers[at].is_linked and at > 0 { ["j{at / 2}"] } else { [] },
+    firm: firm[at],
+  })
+}
+
 test "any numbers are solved or refused" (
-  numbers: [(Int, Int, Int, Bool); 4],
+  numbers: [Numbers; 4],
   goal: Goal,
   extra: Int,
   extra_weight: Int,
 ) {
-  var jobs = List<Job>()
-  for at, (duration, due, weight, is_linked) in numbers {
-    after: List<Text> = if is_linked and at > 0 { ["j{at / 2}"] } else { [] }
-    jobs.push(Job {
-      name: "j{at}",
-      duration: duration & Int.max_value(),
-      due,
-      weight: weight & Int.max_value(),
-      after,
-    })
-  }
-
+  jobs = jobs_with(numbers, firm: [false; 4])
   var plan = solve(jobs, goal) catch :too_large { return }
   expect plan.is_optimal() and plan.cost == least_cost(jobs, goal)
 
@@ -60,17 +63,12 @@ test "any numbers are solved or refused" (
 }
 
 test "any numbers are solved or refused with firm jobs too, and planned again at any time" (
-  numbers: [(Int, Int, Int, Bool, Bool); 4],
+  numbers: [Numbers; 4],
+  firm: [Bool; 4],
   goal: Goal,
   time: Int,
 ) {
-  jobs = List.filled_by(4, at => {
-    (duration, due, weight, is_linked, firm) = numbers[at]
-    after: List<Text> = if is_linked and at > 0 { ["j{at / 2}"] } else { [] }
-    most = Int.max_value()
-    Job { name: "j{at}", duration: duration & most, due, weight: weight & most, after, firm }
-  })
-
+  jobs = jobs_with(numbers, firm)
   var plan = solve(jobs, goal) catch refusal {
     expect refusal is :too_large or (refusal is :overbooked(_, _) and not can_keep_firm(jobs))
     return

@@ -2,8 +2,8 @@
 import deadlines { Goal, Job, solve }
 import random
 import ./lists {
-  after_setup, before_shipping, hundred_jobs, hundred_of_one_weight, job, print_shop, random_jobs,
-  shaped_jobs, warm_up, with_firm, with_promises,
+  after_setup, hundred_jobs, hundred_of_one_weight, job, print_shop, random_jobs, shaped_jobs,
+  warm_up, with_firm, with_promises, with_some_ends,
 }
 import ./model { least_cost }
 
@@ -60,20 +60,6 @@ test "100 jobs of one duration with 20 firm are assigned" {
   plan = solve(every_fifth_firm(loose), :weighted_delay)
   expect plan.cost == 153_215 and plan.method == :assignment
   expect solve(loose, :weighted_delay).cost == 135_504
-}
-
-// Sometimes adds a job that has to be first, and one that has to be last.
-fn with_some_ends(edit rng: random.Rng, rest: [Job]) -> List<Job> {
-  var jobs = copy rest
-  if rng.chance(0.4) {
-    jobs = after_setup(job("setup", rng.below(9), rng.below(20)), jobs)
-  }
-
-  if rng.chance(0.4) {
-    jobs = before_shipping(jobs, job("ship", rng.below(9), rng.below(60)))
-  }
-
-  jobs
 }
 
 test "late jobs without precedence are exact whatever is firm, also between fixed jobs" (

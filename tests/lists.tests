@@ -1,7 +1,10 @@
 // Lists of jobs to try the package on. The answers to compare it with are in model.tests.
-import deadlines { Job }
+import deadlines { Goal, Job }
 import random
 import ./numbered { numbered, scattered }
+
+// The goals that add up a penalty for each job, which are the ones that are searched.
+pub type SummedGoal = Goal where it is not :worst_lateness
 
 pub fn job(name: Str, duration: Int, due: Int, weight: Int = 1, after: [Text] = []) -> Job {
   Job { name, duration, due, weight, after }
@@ -107,4 +110,24 @@ pub fn after_setup(setup: Job, jobs: [Job]) -> List<Job> {
 pub fn before_shipping(jobs: [Job], ship: Job) -> List<Job> {
   after = jobs.map(j => j.name).filter(name => not jobs.any(j => j.after.has(name)))
   jobs + [Job { ..ship, after }]
+}
+
+// Sometimes adds a job that has to be first, and one that has to be last.
+pub fn with_some_ends(
+  edit rng: random.Rng,
+  rest: [Job],
+  setup_chance: F64 = 0.4,
+  ship_chance: F64 = 0.4,
+  longest: Int = 8,
+) -> List<Job> {
+  var jobs = copy rest
+  if rng.chance(setup_chance) {
+    jobs = after_setup(job("setup", rng.below(longest + 1), rng.below(20)), jobs)
+  }
+
+  if rng.chance(ship_chance) {
+    jobs = before_shipping(jobs, job("ship", rng.below(longest + 1), rng.below(60)))
+  }
+
+  jobs
 }

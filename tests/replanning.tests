@@ -1,6 +1,7 @@
 // Planning again as the day goes on.
 import deadlines { Goal, Job, Plan, solve }
 import random
+import ./days { Report, promised_job, random_report }
 import ./lists { job, print_shop, random_jobs, with_firm, with_promises }
 import ./model { counted_from, least_cost, overbooking, unfinished }
 
@@ -79,7 +80,7 @@ test "planning again has a budget of its own" {
   expect plan.method == :finished_search
 }
 
-test "the new refusals read as sentences" {
+test "the refusals of planning again read as sentences" {
   expect "{deadlines.Refusal.before_start(55)}" == "the plan can't go back before its start, 55"
   expect "{deadlines.Refusal.unknown_job("a")}" == "the plan has no job named a"
   expect "{deadlines.Refusal.out_of_order("a")}"
@@ -94,13 +95,8 @@ test "each plan of a day is the best for what's left, or is refused and changes 
   loose = random_jobs(edit rng, 7, 0.2)
   var jobs = with_promises(edit rng, loose), plan = solve(jobs, goal)
   for round in 0..10 {
-    now = plan.start + rng.below(8)
-    release = rng.sample(plan.order(), rng.below(2))
-    var done = List<Text>()
-    for j in jobs {
-      if rng.chance(0.2) and j.after.all(name => done.has(name)) { done.insert(0, j.name) }
-    }
-
+    Report { now, done: in_order, release } = random_report(edit rng, plan, jobs, done_chance: 0.2)
+    done = in_order.reversed()  // A job may be named before those that it waits for.
     left = unfinished(jobs, done, release)
     from_now = counted_from(now, left)
     if overbooking(from_now) is some(expected) {
@@ -117,9 +113,7 @@ test "each plan of a day is the best for what's left, or is refused and changes 
     expect plan.start == now and plan.is_optimal() and plan.cost == least_cost(from_now, goal)
 
     if jobs.size < 8 {
-      duration = rng.below(8)
-      due = plan.promise(duration) + rng.below(20)
-      jobs.push(Job { name: "new {round}", duration, due, firm: rng.chance(0.5) })
+      jobs.push(promised_job(edit rng, plan, "new {round}", firm_chance: 0.5))
       plan.add(jobs[jobs.size - 1])
     }
   }
