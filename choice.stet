@@ -1,5 +1,5 @@
-// Chooses a method by the problem's shape, as README.md's table does. quick_rules.stet has the rows
-// that need no budget, and budgeted.stet has the others.
+// Chooses a method by the problem's shape, as README.md's table does. quick_rules.stet has the
+// exact rules that need no budget, and budgeted.stet has the methods that do.
 import ./budget { Budget }
 import ./budgeted
 import ./method { Solution, if_allowed }
