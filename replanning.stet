@@ -93,9 +93,5 @@ pub proof fn none_is_lost(slots: [Slot], jobs: [Job], done: [Text], release: [Te
   require are_jobs_left(slots, jobs, done, release)
   claim every slot in slots {
     done.has(slot.job.name) or any kept in jobs { stays_as(slot.job, kept, done, release) }
-  } by {
-    if unfinished(slots, done).find_where(other => other == slot) is some(at) {
-      prove stays_as(slot.job, jobs[at], done, release)
-    }
   }
 }

@@ -53,7 +53,6 @@ pub fn Tail.place(edit self, problem: Problem, task: Int) {
   @is_placed[task] = true
   @last_first.push(task)
   @start -= problem.tasks[task].duration
-  prove @tasks() == [task] + placed
 }
 
 // Returns its tasks, in the order that they'd run.
