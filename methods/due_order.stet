@@ -66,7 +66,7 @@ fn within_deadlines(problem: Problem, dues: [Int], deadlines: [Int]) -> List<Int
   tail
 }
 
-// A tie goes to the higher index, so a task is placed before those that it waits for.
+// A tie goes to the higher index, so that a task still runs after those that it waits for.
 fn is_due_later(a: (Int, Int), b: (Int, Int)) -> Bool { a > b }
 
 // Tightens each task's due time so that there's still time for the tasks that wait for it.
